@@ -1,0 +1,74 @@
+// How an answer is judged. Everything here is in cents, and nothing depends on the answer's octave.
+import ./journey { Journey }
+import ./pitch { Pitch, PitchClass, octave, semitone }
+
+// An answer that's nearer than this to a note is nearer to it than to any other.
+const quarter_tone = 50
+
+// An answer further than this from both ends of the staircase is lost, rather than pulled.
+const reach = 200
+
+pub type Percent = Int where 0 <= it <= 100
+
+pub data Verdict {
+  // How sharp the answer is of the nearest home note, in any octave. A flat one is negative.
+  miss: Int,
+  // How far the answer is above the first step, in the octave that's closest to the staircase.
+  height: Int,
+  // The share of the way from the first key to the last. It's none if the answer is lost.
+  pull: Percent?,
+  // The note that the answer is closest to.
+  nearest: PitchClass,
+}
+
+pub fn Verdict.is_home(self) -> Bool { -quarter_tone < @miss < quarter_tone }
+
+// Moves `cents` by whole octaves, to within half an octave of `center`.
+fn fold(cents: Int, center: Int) -> Int {
+  lowest = center - octave / 2
+  lowest + (cents - lowest).floor_mod(octave)
+}
+
+// A tie goes away from zero, so that an answer is only given home's name if it counts as home.
+fn whole_semitones(cents: Int) -> Int {
+  count = (cents.abs() + quarter_tone) / semitone
+  if cents < 0 { -count } else { count }
+}
+
+fn pull_at(height: Int, top: Int) -> Percent? {
+  if not (-reach <= height <= top + reach) { return none }
+  (100 * height.clamp(0, top) + top / 2) / top
+}
+
+pub fn judge(journey: Journey, answer: Pitch) -> Verdict {
+  spec past_home = (answer - 100 * journey.opening + 1200) % 1200
+  claim result.is_home() == (past_home < 50 or past_home > 1150)
+  claim result.is_home() == (result.nearest == journey.opening)
+  claim if past_home == 0 { result.miss == 0 and result.pull == 0 }
+
+  // Nobody is told that they found home when they only echoed the last chorus.
+  claim if answer % 1200 == 100 * journey.final_key() {
+    not result.is_home() and result.pull == 100
+  }
+
+  above_home = answer - journey.opening * semitone
+  top = journey.climb() * semitone
+  miss = fold(above_home, 0)
+  height = fold(above_home, top / 2)
+  nearest = pitch.class_of(journey.opening + whole_semitones(miss))
+  Verdict { miss, height, pull: pull_at(height, top), nearest }
+}
+
+pub proof fn octaves_count_the_same(journey: Journey, answer: Pitch, other: Pitch) {
+  require (answer - other) % 1200 == 0
+  claim judge(journey, answer) == judge(journey, other)
+}
+
+// The step whose own home note the answer is, if there is one.
+pub fn Verdict.step(self, journey: Journey) -> Int? {
+  for step in 0..=journey.lifts.size {
+    if journey.key(step) == @nearest { return step }
+  }
+
+  none
+}
