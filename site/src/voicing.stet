@@ -1,0 +1,98 @@
+// Shares a chord's notes among the four parts of the choir.
+import ./chord { Chord }
+import ./pitch { Note }
+
+// The ranges are E2 to C4, C3 to G4, G3 to D5, and C4 to A5.
+pub table Part | lowest: Note | highest: Note {
+  bass         | 40           | 60
+  tenor        | 48           | 67
+  alto         | 55           | 74
+  soprano      | 60           | 81
+}
+
+// Every voice is in its range, and none crosses another.
+pub type Voicing {
+  pub readonly bass: Note,
+  pub readonly tenor: Note,
+  pub readonly alto: Note,
+  pub readonly soprano: Note,
+}
+  claim 40 <= @bass <= 60 and 48 <= @tenor <= 67 and 55 <= @alto <= 74 and 60 <= @soprano <= 81
+  claim @bass <= @tenor <= @alto <= @soprano
+
+pub fn Voicing.note(self, part: Part) -> Note {
+  claim part.lowest <= result <= part.highest
+
+  match part {
+    :bass => @bass
+    :tenor => @tenor
+    :alto => @alto
+    :soprano => @soprano
+  }
+}
+
+pub spec fn Voicing.spells(self, chord: Chord) -> Bool {
+  @bass % 12 == chord.bass and chord.has(@tenor) and chord.has(@alto) and chord.has(@soprano)
+}
+
+// Chooses the fullest voicing that follows smoothly from the one before, with the sopranos near
+// `melody`.
+pub fn choose(chord: Chord, melody: Int, before: Voicing?) -> Voicing {
+  claim result.spells(chord)
+
+  candidates(chord).min_by(voicing => cost(voicing, chord, melody, before))
+    else panic("each range spans an octave, so every part can at least sing the bass's note")
+}
+
+fn candidates(chord: Chord) -> List<Voicing> {
+  claim every voicing in result { voicing.spells(chord) }
+
+  var found = List<Voicing>()
+  for bass in notes_for(:bass, chord, 0) {
+    if bass % 12 != chord.bass { continue }
+    for tenor in notes_for(:tenor, chord, bass) {
+      for alto in notes_for(:alto, chord, tenor) {
+        for soprano in notes_for(:soprano, chord, alto) {
+          found.push(Voicing { bass, tenor, alto, soprano })
+        }
+      }
+    }
+  }
+
+  found
+}
+
+// The chord's notes that a part can sing without going under the part below it.
+fn notes_for(part: Part, chord: Chord, below: Note) -> List<Note> {
+  claim every note in result {
+    part.lowest <= note <= part.highest and note >= below and chord.has(note)
+  }
+
+  var notes = List<Note>()
+  for note in max(part.lowest, below)..=part.highest {
+    if chord.has(note) { notes.push(note) }
+  }
+
+  notes
+}
+
+// The weights put a whole chord first, then clear spacing, then the tune, and then easy lines.
+fn cost(voicing: Voicing, chord: Chord, melody: Int, before: Voicing?) -> Int {
+  leaps = before.map(previous => motion(previous, voicing)) else 0
+  off_melody = (voicing.soprano - melody).abs()
+  200 * missing_tones(voicing, chord) + 6 * awkwardness(voicing) + 4 * off_melody + leaps
+}
+
+fn missing_tones(voicing: Voicing, chord: Chord) -> Int {
+  sung = [voicing.tenor % 12, voicing.alto % 12, voicing.soprano % 12]
+  chord.tones.count(tone => not sung.has(tone))
+}
+
+// A gospel choir keeps its upper parts within an octave, and well clear of the bass.
+fn awkwardness(voicing: Voicing) -> Int {
+  max(0, voicing.soprano - voicing.tenor - 12) + max(0, 7 - (voicing.tenor - voicing.bass))
+}
+
+fn motion(from: Voicing, to: Voicing) -> Int {
+  Part.all.sum(part => (to.note(part) - from.note(part)).abs())
+}
