@@ -76,11 +76,13 @@ fn notes_for(part: Part, chord: Chord, below: Note) -> List<Note> {
   notes
 }
 
-// The weights put a whole chord first, then clear spacing, then the tune, and then easy lines.
+// The weights put a whole chord first, then the tune, then clear spacing, and then easy lines.
 fn cost(voicing: Voicing, chord: Chord, melody: Int, before: Voicing?) -> Int {
   leaps = before.map(previous => motion(previous, voicing)) else 0
-  off_melody = (voicing.soprano - melody).abs()
-  200 * missing_tones(voicing, chord) + 6 * awkwardness(voicing) + 4 * off_melody + leaps
+
+  // Aiming a quarter of a semitone high leaves no ties, so that the tune is the same in every key.
+  off_melody = (4 * (voicing.soprano - melody) - 1).abs()
+  50_000 * missing_tones(voicing, chord) + 100 * off_melody + 6 * awkwardness(voicing) + leaps
 }
 
 fn missing_tones(voicing: Voicing, chord: Chord) -> Int {

@@ -1,0 +1,54 @@
+import random
+import ./voicing { Part }
+
+fn song_for(opening: pitch.PitchClass, lifts: List<journey.Lift>) -> Song {
+  var rng = random.new(7)
+  arrange(Journey.of(opening, lifts) else panic("it's a valid journey"), edit rng)
+}
+
+fn names(syllable: Syllable) -> Text {
+  classes = Set.of(Part.all.map(part => pitch.class_of(syllable.voicing.note(part))))
+  classes.keys().sorted().map(class => pitch.name(class)).join(" ")
+}
+
+fn closing_of(song: Song) -> Text { names(song.phrases[song.phrases.size - 1].syllables[1]) }
+
+test "a song is a call, a chorus in each key with a turn between them, and an amen" {
+  outline = song_for(0, [1, 2]).phrases.map(phrase => "{phrase.section.name} {phrase.step}")
+  expect outline == ["call 0", "chorus 0", "turn 0", "chorus 1", "turn 1", "chorus 2", "amen 2"]
+}
+
+test "a song opens with everyone on the home note" {
+  first = song_for(3, [2]).phrases[0].syllables[0]
+  expect names(first) == "E♭" and first.lead == 6300
+}
+
+test "each chorus arrives in its own key, with the lead on that key's note" {
+  choruses = song_for(0, [2, 3]).phrases.filter(phrase => phrase.section == :chorus)
+  arrivals = choruses.map(phrase => phrase.syllables[chart.arrival])
+  expect arrivals.map(names) == ["C E G", "D G♭ A", "C F A"]
+  expect arrivals.map(syllable => syllable.lead else 0) == [6000, 6200, 6500]
+}
+
+test "the closing chord leaves out C where it would have been the fifth or the third" {
+  expect closing_of(song_for(0, [2])) == "D G♭ A"
+  expect closing_of(song_for(0, [2, 3])) == "D F A"
+  expect closing_of(song_for(0, [3, 3, 2])) == "E♭ A♭ B♭"
+}
+
+test "each turn leans into the key above, and the tune rises with it" (seed: u32) {
+  var rng = random.new(seed)
+  song = arrange(Journey.random(edit rng, 2), edit rng)
+  for i, phrase in song.phrases {
+    if phrase.section != :turn { continue }
+    degree = pitch.class_of(phrase.syllables[3].voicing.bass - song.journey.key(phrase.step + 1))
+    expect degree == 7 or degree == 10
+    (from, to) = (song.phrases[i - 1], song.phrases[i + 1])
+    expect to.syllables.sum(it => Int(it.voicing.soprano))
+      > from.syllables.sum(it => Int(it.voicing.soprano))
+  }
+}
+
+test "the highest climb can be arranged from every key" {
+  expect song_for(each(0..12), [3, 3, 3, 1, 1]).phrases.size == 13
+}
