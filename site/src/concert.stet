@@ -1,0 +1,63 @@
+// A run of songs, and the answers that the listener has given so far.
+import random
+import ./journey { Journey, most_lifts }
+import ./pitch { Pitch }
+import ./song { Song }
+import ./verdict { Verdict }
+
+// A concert's number decides all of its music, so that two people can hear the same one.
+pub type Number = Int where 1 <= it <= last_number
+pub const last_number = 99_999
+
+pub data Outcome { journey: Journey, answer: Pitch }
+
+pub fn Outcome.verdict(self) -> Verdict { verdict.judge(@journey, @answer) }
+
+pub type Concert {
+  pub readonly number: Number,
+  pub readonly journeys: List<Journey>,
+  pub readonly position: Int = 0,
+  answers: List<Pitch> = [],
+}
+  // No song is skipped, and none is answered twice.
+  claim 0 <= @position < @journeys.size
+  claim @answers.size == @position or @answers.size == @position + 1
+
+// Each song has one more lift than the one before.
+pub fn Concert.new(number: Number) -> Concert {
+  var rng = random.new(number)
+  Concert { number, journeys: List.filled_by(most_lifts, i => Journey.random(edit rng, i + 1)) }
+}
+
+pub fn Concert.journey(self) -> Journey { @journeys[@position] }
+
+pub fn Concert.song(self) -> Song {
+  var rng = random.stream(@number, @position + 1)
+  song.arrange(@journey(), edit rng)
+}
+
+pub fn Concert.is_on_last_song(self) -> Bool { @position == @journeys.size - 1 }
+
+// How the current song went, once it has been answered.
+pub fn Concert.outcome(self) -> Outcome? {
+  Outcome { journey: @journey(), answer: try @answers.get(@position) }
+}
+
+pub fn Concert.outcomes(self) -> List<Outcome> {
+  List.filled_by(@answers.size, i => Outcome { journey: @journeys[i], answer: @answers[i] })
+}
+
+// Only a song's first answer counts, since giving it reveals the home note.
+pub fn Concert.answer(edit self, answer: Pitch) {
+  claim if old @answers.size == @position {
+    @answers == old @answers + [answer]
+  } else {
+    identical(self, old self)
+  }
+
+  if @answers.size == @position { @answers.push(answer) }
+}
+
+pub fn Concert.advance(edit self) {
+  if @answers.size > @position and not @is_on_last_song() { @position += 1 }
+}
