@@ -1,0 +1,33 @@
+// What the choir is doing at this moment.
+import ./chart { tick }
+import ./song { Phrase, Syllable }
+
+pub var phrase: Phrase? = none
+pub var syllable_index = 0
+
+// The choir stays on a step after it has stopped singing.
+pub var step = 0
+
+pub live syllable: Syllable? = @phrase?.syllables.get(@syllable_index)
+
+// Sings the phrases, and returns when they're over.
+pub fn perform(phrases: List<Phrase>) {
+  // Each wait is measured from the start, so that late timers don't add up.
+  var due = Clock.monotonic()
+  for current in phrases {
+    @phrase = current
+    @step = current.step
+    for index, sung in current.syllables {
+      @syllable_index = index
+      due = due + tick * sung.ticks
+      await sleep(due - Clock.monotonic())
+    }
+  }
+
+  @phrase = none
+}
+
+pub fn stop(on_step: Int) {
+  @phrase = none
+  @step = on_step
+}

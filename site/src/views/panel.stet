@@ -1,0 +1,51 @@
+// The words and buttons beside the stage.
+import icons { Icon }
+import ../game
+import ../performance
+
+pub view Panel() {
+  <section class="panel" aria-label="What to do">
+    <p class="eyebrow">
+      "Song {game.current.position + 1} of {game.current.journeys.size} · "
+      {game.journey.lifts.size.with_noun("lift", "lifts")}
+    </p>
+    match game.phase {
+      :waiting => <Waiting/>
+      :listening => <Listening/>
+      :searching => <h2>"Where was home?"</h2>
+    }
+  </section>
+}
+
+view Waiting() {
+  <h2>"Can you hold on to one note?"</h2>
+  <ol class="how">
+    <li>"The choir sings a " <em>"home note"</em> ". Keep it in your head."</li>
+    <li>"The song climbs, and each new key starts to feel like home."</li>
+    <li>"Slide one voice back to the note where it all began."</li>
+  </ol>
+  <div class="actions">
+    <button class="primary" autofocus on.click={game.listen()}>
+      <Icon name={icons.play}/>"Hear the choir"
+    </button>
+  </div>
+}
+
+view Listening() {
+  phrase = performance.phrase else return
+  (title, advice) = match phrase.section {
+    :call => ("This is home.", "Everyone is on one note. Take it in, and don’t let go.")
+    :chorus if phrase.step == 0 =>
+      ("The first key", "Hear how the chorus comes to rest on your note.")
+    :turn => ("Going up…", "These chords are leaning toward somewhere new.")
+    :chorus =>
+      ("Lift {phrase.step} of {game.journey.lifts.size}", "It feels like home here too. It isn’t.")
+    :amen => ("Still got it?", "The closing chord leaves your note out.")
+  }
+
+  <h2>{title}</h2>
+  <p class="advice">{advice}</p>
+  <div class="actions">
+    <button on.click={game.go_to_start()}><Icon name={icons.square}/>"Stop"</button>
+  </div>
+}

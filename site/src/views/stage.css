@@ -1,0 +1,64 @@
+.stage {
+  position: relative;
+  container-type: size;
+  overflow: hidden;
+  border-radius: 18px;
+  background: linear-gradient(#1a1026, #2b1638 70%, #341a3c);
+  box-shadow: 0 0 0 1px #ffffff14, 0 24px 60px #0008;
+  user-select: none;
+}
+
+.stairs { position: absolute; inset: 0 5%; transition: inset 0.8s, opacity 0.8s; }
+
+.stair {
+  position: absolute;
+  bottom: 0;
+  display: flex;
+  flex-direction: column;
+  align-items: center;
+  justify-content: flex-start;
+  gap: 0;
+  padding: 1.4cqh 0 0;
+  border: 0;
+  border-top: 5px solid #8f6aa8;
+  border-radius: 4px 4px 0 0;
+  background: linear-gradient(#0000, #140b1ed9) #4a2a5e;
+  box-shadow: inset 1px 0 #ffffff12;
+  color: #d8c6e6;
+  transition: height 0.8s, background-color 0.6s, border-color 0.6s;
+}
+
+.stair b { font: 600 clamp(1rem, 3.6cqw, 1.9rem) / 1.15 var(--font-heading); }
+.stair small { font-size: clamp(0.72rem, 1.8cqw, 0.92rem); color: inherit; }
+.stair.occupied { border-color: #fbe9c6; background-color: #7b3f78; color: #fff; }
+
+.candle {
+  position: absolute;
+  left: 0.3%;
+  width: clamp(13px, 2.6cqw, 24px);
+  transition: bottom 0.8s;
+}
+
+/* The choir rises before it moves across, so that it doesn't walk through the step. */
+.singers {
+  position: absolute;
+  min-width: 17cqw;
+  max-width: 38cqh;
+  translate: -50% 0;
+  pointer-events: none;
+  filter: drop-shadow(0 0 14px #140b1ecc);
+  transition: left 0.7s ease-in-out, bottom 0.45s ease-out;
+}
+
+.lyrics {
+  position: absolute;
+  inset: auto 0 2cqh;
+  margin: 0;
+  text-align: center;
+  font: italic clamp(1rem, 3.4cqw, 1.7rem) / 1.2 var(--font-heading);
+  color: #a48fb6;
+  pointer-events: none;
+}
+
+.lyrics span { transition: color 0.15s; }
+.lyrics .sung { color: #fff3da; }

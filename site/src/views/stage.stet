@@ -1,0 +1,56 @@
+// The staircase of keys, with the choir on it.
+import ../game
+import ../performance
+import ../staircase { Step }
+import ./choir { Candle, Choir }
+import ./nave { Nave }
+
+pub view Stage() {
+  live steps = staircase.veiled(game.journey.lifts.size)
+
+  <div class="stage {game.phase.name}">
+    <Nave step={performance.step}/>
+    <div class="stairs">
+      for step in @steps { <Stair step={step}/> }
+      <div class="candle" style.bottom="{@steps[0].level}%"><Candle/></div>
+      if @steps.get(performance.step) is some(step) { <Singers step={step}/> }
+    </div>
+    <Lyrics/>
+  </div>
+}
+
+view Stair(step: Step) {
+  <div
+    class="stair"
+    class.occupied={step.number == performance.step}
+    style.left="{step.left}%"
+    style.width="{step.width}%"
+    style.height="{step.level}%"
+  >
+    <b>{step.name}</b>
+    <small>{step.caption}</small>
+  </div>
+}
+
+view Singers(step: Step) {
+  live section = performance.phrase?.section
+
+  <div
+    class="singers"
+    style.left="{step.middle()}%"
+    style.bottom="{step.level}%"
+    style.width="{step.width * 0.8}%"
+  >
+    <Choir vowel={performance.syllable?.vowel} has_hands_up={@section is some(:turn | :amen)}/>
+  </div>
+}
+
+view Lyrics() {
+  phrase = performance.phrase else return
+
+  <p class="lyrics">
+    for index, syllable in phrase.syllables key index {
+      <span class.sung={index <= performance.syllable_index}>{syllable.word}</span>
+    }
+  </p>
+}
