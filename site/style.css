@@ -15,7 +15,7 @@
   color-scheme: dark;
 }
 
-:root, .dark { --background: #120a1b; --popover: #1e1229; --card: #1e1229; }
+:root, .dark { --background: light-dark(#fff, #120a1b); --popover: light-dark(#fff, #1e1229); }
 
 .page {
   display: grid;

@@ -1,5 +1,8 @@
+import ./sound/speakers { Speakers, WebAudio }
 import ./views/panel { Panel }
 import ./views/stage { Stage }
+
+with Speakers = WebAudio {}
 
 view Page() {
   <div class="page dark">

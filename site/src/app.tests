@@ -1,6 +1,9 @@
 import test_tabs { css, open_tab, wait }
+import ./concert { Concert }
+import ./helpers { FakeSpeakers }
+import ./sound/score { Score }
 
-with test_tabs
+with test_tabs, Speakers = FakeSpeakers {}
 
 // The call takes 6.12 seconds, as does a chorus. A turn takes 2.04, and the amen 4.59.
 test "the choir climbs the stairs as the song goes on" {
@@ -24,7 +27,16 @@ test "stopping sends the choir back to the first step, and asks for no answer" {
   tab = open_tab("/")
   tab.click("Hear the choir")
   wait(15s)
+  expect Speakers.hush.calls.is_empty()
   tab.click("Stop")
+  expect Speakers.hush.calls.size == 1
   wait(1m)
   expect tab.is_visible("Hear the choir") and tab.texts(css(".occupied")) == ["Home"]
+}
+
+test "nothing sounds until it's asked for, and then it's the song that the address names" {
+  tab = open_tab("/?concert=3")
+  expect Speakers.play.calls.is_empty()
+  tab.click("Hear the choir")
+  expect Speakers.play.calls.map(call => call.args.score) == [Score.of(Concert(3).song().phrases)]
 }

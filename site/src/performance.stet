@@ -1,6 +1,8 @@
 // What the choir is doing at this moment.
 import ./chart { tick }
 import ./song { Phrase, Syllable }
+import ./sound/score { Score }
+import ./sound/speakers { Speakers }
 
 pub var phrase: Phrase? = none
 pub var syllable_index = 0
@@ -12,8 +14,10 @@ pub live syllable: Syllable? = @phrase?.syllables.get(@syllable_index)
 
 // Sings the phrases, and returns when they're over.
 pub fn perform(phrases: List<Phrase>) {
+  Speakers.play(Score.of(phrases))
+
   // Each wait is measured from the start, so that late timers don't add up.
-  var due = Clock.monotonic()
+  var due = Clock.monotonic() + score.lead_in
   for current in phrases {
     @phrase = current
     @step = current.step
@@ -24,10 +28,11 @@ pub fn perform(phrases: List<Phrase>) {
     }
   }
 
-  @phrase = none
+  stop(@step)
 }
 
 pub fn stop(on_step: Int) {
+  Speakers.hush()
   @phrase = none
   @step = on_step
 }

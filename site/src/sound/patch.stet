@@ -1,0 +1,72 @@
+// A group of sounds that start together, and can be silenced together.
+import browser
+import random
+
+pub type Patch {
+  pub readonly context: AudioContext,
+  pub readonly output: GainNode,
+  pub readonly noise: AudioBufferSourceNode,
+  sources: List<AudioScheduledSourceNode>,
+}
+
+pub fn Patch.new(church: Church) -> Patch {
+  output = GainNode(church.context)
+  output.connect(church.input)
+  noise = AudioBufferSourceNode(church.context, buffer: church.noise, loop_value: true)
+  noise.start()
+  Patch { context: church.context, output, noise, sources: [noise] }
+}
+
+pub fn Patch.start(edit self, oscillator: OscillatorNode) -> OscillatorNode {
+  oscillator.start()
+  @sources.push(oscillator)
+  oscillator
+}
+
+// A volume control that starts silent, and is heard at `pan`, from -1 on the left to 1.
+pub fn Patch.fader(self, pan: F64) -> GainNode {
+  fader = GainNode(@context, gain: 0)
+  fader.connect(StereoPannerNode(@context, pan: pan)).connect(@output)
+  fader
+}
+
+// It fades first, since a sudden stop would click.
+pub fn Patch.silence(self) {
+  now = @context.current_time
+  @output.gain.set_target_at_time(0, now, 0.05)
+  for source in @sources { source.stop(now + 0.5) }
+}
+
+// The room that everything is heard in.
+pub type Church { pub readonly context: AudioContext, input: GainNode, noise: AudioBuffer }
+
+pub fn Church.new(context: AudioContext) -> Church {
+  limiter = DynamicsCompressorNode(context, threshold: -8, knee: 6, ratio: 12)
+  limiter.connect(context.destination)
+  input = GainNode(context)
+  input.connect(limiter)
+
+  // Noise that dies away is a fair likeness of a large room's echoes.
+  echoes = ConvolverNode(context, buffer: white_noise(context, seconds: 2.0, decay: 3.6))
+  input
+    .connect(BiquadFilterNode(context, type: :lowpass, frequency: 5000))
+    .connect(echoes)
+    .connect(GainNode(context, gain: 0.6))
+    .connect(limiter)
+  Church { context, input, noise: white_noise(context, seconds: 1.3, decay: 0.0) }
+}
+
+fn white_noise(context: AudioContext, seconds: F64, decay: F64) -> AudioBuffer {
+  rate = context.sample_rate
+  buffer = context.create_buffer(2, seconds * rate, rate)
+  var rng = random.new(buffer.length)
+  for channel in 0..2 {
+    samples = List.filled_by(buffer.length, i => {
+      F32((2.0 * rng.float() - 1.0) * (-decay * F64(i) / rate).exp())
+    })
+
+    buffer.copy_to_channel(samples, channel)
+  }
+
+  buffer
+}

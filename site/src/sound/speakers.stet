@@ -1,0 +1,83 @@
+// All of the page's sound goes through this port, so that a test can listen in.
+import browser
+import ../pitch { Pitch }
+import ../voicing { Part }
+import ./patch { Church, Patch }
+import ./score { Score }
+import ./voice { Voice }
+
+// Only one thing sounds at a time, so each of these ends whatever came before it.
+pub port Speakers {
+  play(score: Score)
+
+  // The lead holds a note alone, or slides to it if she's holding another.
+  hold(pitch: Pitch)
+  hush()
+}
+
+// A browser only allows sound after a click or a key press, so the first note makes this.
+var church: Church? = none
+var sounding: Patch? = none
+var soloist: Voice? = none
+
+pub data WebAudio {}
+
+pub WebAudio is Speakers {
+  fn play(self, score: Score) { start_choir(score) }
+  fn hold(self, pitch: Pitch) { slide_soloist(pitch) }
+  fn hush(self) { silence() }
+}
+
+fn silence() {
+  if @sounding is some(patch) { patch.silence() }
+  @sounding = none
+  @soloist = none
+}
+
+fn fresh_patch() -> Patch? {
+  silence()
+  if @church is none and window.supports("AudioContext") { @church = Church(AudioContext()) }
+  room = try @church
+  wake(room.context)
+  Patch(room)
+}
+
+// A phone suspends the page's sound when it takes a call.
+action wake(context: AudioContext) {
+  restart if running
+
+  await context.resume() catch _ {}
+}
+
+// The whole performance is scheduled at once, so a busy page can't make the choir stumble.
+fn start_choir(score: Score) {
+  var patch = fresh_patch() else return
+  sections = Part.all.map(part => Voice(edit patch, voice.character(part)))
+  lead = Voice(edit patch, voice.lead)
+  start = patch.context.current_time
+  for entry in score.entries {
+    (from, to) = (start + entry.from, start + entry.to)
+    for i, sung in entry.parts { sections[i].sing(sung, entry.word, entry.vowel, from, to) }
+    if entry.lead is some(held) { lead.sing(held, "", :oh, from, to) }
+  }
+
+  @sounding = patch
+}
+
+fn slide_soloist(pitch: Pitch) {
+  if @soloist is some(soloist) and @sounding is some(patch) {
+    soloist.shape(pitch, :oh, patch.context.current_time, 0.025)
+  } else {
+    start_soloist(pitch)
+  }
+}
+
+fn start_soloist(pitch: Pitch) {
+  var patch = fresh_patch() else return
+  lead = Voice(edit patch, voice.lead)
+  now = patch.context.current_time
+  lead.shape(pitch, :oh, now, 0.003)
+  lead.swell(now + 0.03)
+  @soloist = lead
+  @sounding = patch
+}
