@@ -12,3 +12,9 @@ test "every part gets its own note" {
   first = Score.of(Concert(3).song().phrases).entries[1]
   expect first.parts == [4300, 5900, 6200, 6700] and first.lead == 5500
 }
+
+test "the claps are on two and four between the call and the amen, and a lift adds the tambourine" {
+  score = Score.of(Concert(3).song().phrases)
+  expect score.claps.size == 14 and score.claps[..2] == [6.83, 7.85]
+  expect score.jingles.size == 24 and score.jingles[..3] == [14.48, 14.82, 14.99]
+}

@@ -2,6 +2,7 @@
 import browser
 import ../pitch { Pitch }
 import ../voicing { Part }
+import ./band
 import ./patch { Church, Patch }
 import ./score { Score }
 import ./voice { Voice }
@@ -61,6 +62,9 @@ fn start_choir(score: Score) {
     if entry.lead is some(held) { lead.sing(held, "", :oh, from, to) }
   }
 
+  band.play_organ(edit patch, score, start)
+  band.clap(patch, score, start)
+  band.shake_tambourine(patch, score, start)
   @sounding = patch
 }
 
