@@ -35,12 +35,14 @@ main > :first-child { height: clamp(18rem, 100dvh - 6.75rem, 52rem); }
 h1, h2 { margin: 0; font-family: var(--font-heading); font-weight: 500; letter-spacing: 0; }
 h1 { font-size: 1.75rem; }
 h1 em { color: var(--home); }
-h2 { font-size: 2.2rem; line-height: 1.1; text-wrap: balance; }
+h2 { font-size: 2.2rem; line-height: 1.1; text-wrap: balance; outline: none; }
 
 .panel { display: flex; flex-direction: column; gap: 1.1rem; padding-top: 1.25rem; outline: none; }
 .panel p { margin: 0; color: var(--quiet); }
 .panel em { color: var(--home); font-style: normal; font-weight: 600; }
 .panel .eyebrow { color: var(--home); font-size: 0.8rem; letter-spacing: 0.12em; text-transform: uppercase; }
+
+.panel .hint { font-size: 0.85rem; text-align: center; }
 
 /* It has room for two lines, so that the button below it holds still. */
 .advice { min-height: 2lh; }

@@ -2,11 +2,17 @@
 import router
 import ./concert { Concert, Number }
 import ./performance
+import ./slide { Slide }
+import ./soloist
 
-pub type Phase = waiting | listening | searching
+pub type Phase = waiting | listening | searching | revealed
 
 pub var current = Concert(number_in_address() else random_number())
 pub var phase = Phase.waiting
+pub var slid: Slide = 0
+
+// Nobody should answer with a note that they haven't heard.
+pub var has_heard_voice = false
 
 pub live journey = @current.journey()
 
@@ -19,12 +25,42 @@ pub action listen() {
 
   @phase = :listening
   await performance.perform(@current.song().phrases)
+  @slid = 0
+  @has_heard_voice = false
   @phase = :searching
 }
 
 // A song can't be paused, since the point is to carry its first note through all of it.
 pub fn go_to_start() {
   listen.stop()
+  soloist.stop()
   performance.stop(0)
   @phase = :waiting
+}
+
+pub fn slide_to(position: Slide) {
+  @slid = position
+  @has_heard_voice = true
+  soloist.sing(slide.pitch_at(@journey, position))
+}
+
+pub fn nudge(cents: Int) { slide_to(slide.moved(@slid, cents)) }
+
+pub fn hear_voice() { slide_to(@slid) }
+
+pub fn grab_voice() {
+  soloist.hold()
+  hear_voice()
+}
+
+pub fn answer() {
+  if @phase != :searching or not @has_heard_voice { return }
+  soloist.stop()
+  @current.answer(slide.pitch_at(@journey, @slid))
+  @phase = :revealed
+}
+
+pub fn next_song() {
+  @current.advance()
+  go_to_start()
 }

@@ -1,3 +1,4 @@
+import test_tabs { BrowserTab, wait }
 import ./pitch { Pitch }
 import ./sound/score { Score }
 import ./sound/speakers { Speakers }
@@ -9,3 +10,23 @@ pub FakeSpeakers is Speakers {
   fn hold(self, _pitch: Pitch) {}
   fn hush(self) {}
 }
+
+// Its songs are G +2, F +1+2, B +1+1+2, A +1+3+2+2 and A♭ +2+1+1+1+3.
+pub const known_concert = "/?concert=3"
+
+pub const voice = "The voice’s pitch"
+
+pub fn hear_song(tab: BrowserTab) {
+  tab.click("Hear the choir")
+  wait(1m)
+}
+
+// Hears the song, and answers with a note that's this many cents from its last key.
+pub fn play_song(tab: BrowserTab, cents: Int) {
+  hear_song(tab)
+  tab.type(voice, "{cents}")
+  tab.click("Hear the voice")
+  tab.click("This is home")
+}
+
+pub fn notes_held() -> List<Pitch> { Speakers.hold.calls.map(call => call.args.pitch) }

@@ -2,6 +2,8 @@
 import icons { Icon }
 import ../game
 import ../performance
+import ../slide { notch }
+import ./result { Result }
 
 pub view Panel() {
   <section class="panel" aria-label="What to do">
@@ -12,18 +14,26 @@ pub view Panel() {
     match game.phase {
       :waiting => <Waiting/>
       :listening => <Listening/>
-      :searching => <h2>"Where was home?"</h2>
+      :searching => <Searching/>
+      :revealed => <Result/>
     }
   </section>
 }
 
 view Waiting() {
-  <h2>"Can you hold on to one note?"</h2>
-  <ol class="how">
-    <li>"The choir sings a " <em>"home note"</em> ". Keep it in your head."</li>
-    <li>"The song climbs, and each new key starts to feel like home."</li>
-    <li>"Slide one voice back to the note where it all began."</li>
-  </ol>
+  if game.current.position == 0 {
+    <h2>"Can you hold on to one note?"</h2>
+    <ol class="how">
+      <li>"The choir sings a " <em>"home note"</em> ". Keep it in your head."</li>
+      <li>"The song climbs, and each new key starts to feel like home."</li>
+      <li>"Slide one voice back to the note where it all began."</li>
+    </ol>
+  } else {
+    <h2>"One step higher."</h2>
+    <p>
+      "Let the last song go. This one has its own home note, and one more key to carry it through."
+    </p>
+  }
   <div class="actions">
     <button class="primary" autofocus on.click={game.listen()}>
       <Icon name={icons.play}/>"Hear the choir"
@@ -48,4 +58,33 @@ view Listening() {
   <div class="actions">
     <button on.click={game.go_to_start()}><Icon name={icons.square}/>"Stop"</button>
   </div>
+}
+
+view Searching() {
+  <h2>"Where was home?"</h2>
+  <p>
+    "The voice starts where the song ended. Slide it back to the very first note. Any octave counts."
+  </p>
+  <div class="actions">
+    <button aria-label="A little lower" on.click={game.nudge(-notch)}>
+      <Icon name={icons.chevron_down}/>
+    </button>
+    <button on.click={game.hear_voice()}><Icon name={icons.volume_2}/>"Hear the voice"</button>
+    <button aria-label="A little higher" on.click={game.nudge(notch)}>
+      <Icon name={icons.chevron_up}/>
+    </button>
+    <button class="primary" disabled={not game.has_heard_voice} on.click={game.answer()}>
+      "This is home"
+    </button>
+    <button class="ghost" on.click={game.go_to_start()}>"Lost it? Start this song again"</button>
+  </div>
+  <p class="hint wide-only">
+    <kbd>"↑"</kbd> " "
+    <kbd>"↓"</kbd>
+    " slide · "
+    <kbd>"Space"</kbd>
+    " listen · "
+    <kbd>"Enter"</kbd>
+    " answer"
+  </p>
 }

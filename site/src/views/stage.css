@@ -4,11 +4,14 @@
   overflow: hidden;
   border-radius: 18px;
   background: linear-gradient(#1a1026, #2b1638 70%, #341a3c);
-  box-shadow: 0 0 0 1px #ffffff14, 0 24px 60px #0008;
+  box-shadow: 0 0 0 1px #ffffff14;
   user-select: none;
 }
 
 .stairs { position: absolute; inset: 0 5%; transition: inset 0.8s, opacity 0.8s; }
+
+/* The steps would look like marks on the slider. */
+.searching .stairs { opacity: 0; }
 
 .stair {
   position: absolute;

@@ -4,6 +4,7 @@ import ../performance
 import ../staircase { Step }
 import ./choir { Candle, Choir }
 import ./nave { Nave }
+import ./voice_slider { VoiceSlider }
 
 pub view Stage() {
   live steps = staircase.veiled(game.journey.lifts.size)
@@ -16,6 +17,7 @@ pub view Stage() {
       if @steps.get(performance.step) is some(step) { <Singers step={step}/> }
     </div>
     <Lyrics/>
+    if game.phase == :searching { <VoiceSlider/> }
   </div>
 }
 

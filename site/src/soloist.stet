@@ -1,0 +1,40 @@
+// The lead, when she sings alone.
+import ./pitch { Pitch }
+import ./sound/speakers { Speakers }
+
+const breath = 1600ms
+
+pub var note: Pitch? = none
+
+// She doesn't run out of breath while the slider is held.
+var is_held = false
+
+pub action sing(pitch: Pitch) {
+  restart if running
+
+  @note = pitch
+  Speakers.hold(pitch)
+  await until not @is_held
+  await sleep(breath)
+  @note = none
+  Speakers.hush()
+}
+
+pub fn hold() { @is_held = true }
+
+pub fn let_go() { @is_held = false }
+
+pub fn stop() {
+  sing.stop()
+  if @note is not none { Speakers.hush() }
+  @note = none
+  @is_held = false
+}
+
+// A button that's let go in another window is never reported.
+task let_go_on_leaving {
+  loop {
+    await Window.wait_for(["blur"])
+    let_go()
+  }
+}

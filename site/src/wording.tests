@@ -1,0 +1,28 @@
+import ./journey { Journey }
+
+// The song climbs from D, through F, to G.
+fn answered(answer: pitch.Pitch) -> Outcome {
+  Outcome { journey: Journey.of(2, [3, 2]) else panic("it's a valid journey"), answer }
+}
+
+test "the headline says where the answer landed" {
+  expect headline(answered(6190)) == "Right on the note."
+  expect headline(answered(6240)) == "You found home."
+  expect headline(answered(6250)) == "Just next door."
+  expect headline(answered(6400)) == "Caught between keys."
+  expect headline(answered(6500)) == "Lift 1 stayed with you."
+  expect headline(answered(6700)) == "The last chorus got you."
+  expect headline(answered(6800)) == "You kept on climbing."
+  expect headline(answered(7000)) == "You left the staircase."
+  expect headline(answered(6000)) == "You came down too far."
+}
+
+test "the account gives the miss from the nearest home note" {
+  expect account(answered(6180)) == "Home was D, and your note was 20 cents flat."
+  expect account(answered(7400))
+    == "Home was D, and your note was exactly in tune. It was in another octave, which counts the same."
+  expect account(answered(6300))
+    == "Home was D. Your note was nearest E♭, 1 semitone sharp of home."
+  expect account(answered(7170))
+    == "Home was D. Your note was nearest C, 2.3 semitones flat of home in another octave."
+}
