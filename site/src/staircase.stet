@@ -1,4 +1,5 @@
 // Where things stand on the stage. A level is a percentage of the stage's height.
+import ./concert { Outcome }
 import ./pitch { semitone }
 
 // The lowest step has room for its label, and the highest has room for the choir.
@@ -32,4 +33,21 @@ pub fn veiled(lift_count: Int) -> List<Step> {
     name = if number == 0 { "Home" } else { "?" }
     step(number, lift_count, scale.level(number * semitone), name, "")
   })
+}
+
+// The true staircase, with the answer's level on the same scale.
+pub data Revealed { steps: List<Step>, first: F64, last: F64, answer: F64 }
+
+pub fn revealed(outcome: Outcome) -> Revealed {
+  journey = outcome.journey
+  answer = outcome.verdict().height
+  top = journey.climb() * semitone
+  scale = Scale { low: min(0, answer), high: max(top, answer) }
+  steps = List.filled_by(journey.lifts.size + 1, number => {
+    level = scale.level(journey.height(number) * semitone)
+    caption = if number == 0 { "home" } else { "+{journey.lifts[number - 1]}" }
+    step(number, journey.lifts.size, level, pitch.name(journey.key(number)), caption)
+  })
+
+  Revealed { steps, first: scale.level(0), last: scale.level(top), answer: scale.level(answer) }
 }

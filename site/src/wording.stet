@@ -1,5 +1,6 @@
 // Says how an answer went.
 import ./concert { Outcome }
+import ./journey { Journey }
 import ./pitch { semitone }
 
 // A miss of this many cents or fewer is hard to hear.
@@ -39,5 +40,22 @@ pub fn account(outcome: Outcome) -> Text {
   }
 
   reference = if is_in_own_octave { "home" } else { "home in another octave" }
-  "{home}. Your note was nearest {pitch.name(verdict.nearest)}, {miss} of {reference}."
+  "{home}. Your note was {miss} of {reference}, closest to {pitch.name(verdict.nearest)}."
+}
+
+pub fn pull(outcome: Outcome) -> Text {
+  verdict = outcome.verdict()
+  (first, last) = (pitch.name(outcome.journey.opening), pitch.name(outcome.journey.final_key()))
+  match verdict.pull {
+    none => "Your note was too far from both {first} and {last} to tell."
+    some(0) => "Your memory didn’t follow the choir up to {last}."
+    some(100) => "Your memory followed the choir all the way up to {last}."
+    some(percent) => "Your memory rose {percent}% of the way from {first} to {last}."
+  }
+}
+
+pub fn route(journey: Journey) -> Text {
+  lifts = journey.lifts.map(lift => " + {lift}").join("")
+  unit = if journey.climb() == 1 { "semitone" } else { "semitones" }
+  "{pitch.name(journey.opening)}{lifts} {unit} = {pitch.name(journey.final_key())}"
 }

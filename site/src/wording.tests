@@ -1,5 +1,3 @@
-import ./journey { Journey }
-
 // The song climbs from D, through F, to G.
 fn answered(answer: pitch.Pitch) -> Outcome {
   Outcome { journey: Journey.of(2, [3, 2]) else panic("it's a valid journey"), answer }
@@ -22,7 +20,14 @@ test "the account gives the miss from the nearest home note" {
   expect account(answered(7400))
     == "Home was D, and your note was exactly in tune. It was in another octave, which counts the same."
   expect account(answered(6300))
-    == "Home was D. Your note was nearest E♭, 1 semitone sharp of home."
+    == "Home was D. Your note was 1 semitone sharp of home, closest to E♭."
   expect account(answered(7170))
-    == "Home was D. Your note was nearest C, 2.3 semitones flat of home in another octave."
+    == "Home was D. Your note was 2.3 semitones flat of home in another octave, closest to C."
+}
+
+test "the pull is put in words" {
+  expect pull(answered(6150)) == "Your memory didn’t follow the choir up to G."
+  expect pull(answered(6400)) == "Your memory rose 40% of the way from D to G."
+  expect pull(answered(6700)) == "Your memory followed the choir all the way up to G."
+  expect pull(answered(7000)) == "Your note was too far from both D and G to tell."
 }

@@ -1,10 +1,16 @@
 // The church behind the choir.
 
 // Its glass changes color with each step, and not with each key, which would be a clue.
-pub view Nave(step: Int) {
-  live hue = 38 - 52 * step
+pub view Nave(step: Int, is_dim: Bool) {
+  live hue = 38 - 35 * step
 
-  <svg class="nave" viewBox="0 0 900 640" preserveAspectRatio="xMidYMin slice" aria-hidden="true">
+  <svg
+    class="nave"
+    class.dim={is_dim}
+    viewBox="0 0 900 640"
+    preserveAspectRatio="xMidYMin slice"
+    aria-hidden="true"
+  >
     <g class="light" fill="hsl({@hue} 90% 62%)">
       for spread in [-420, -140, 140, 420] {
         <path d="M450 170 L{370 + spread} 900 h160 Z"/>

@@ -1,5 +1,6 @@
 // What the panel says once a song has been answered.
 import icons { Icon }
+import ../concert { Outcome }
 import ../game
 import ../wording
 
@@ -9,11 +10,28 @@ pub view Result() {
   // The heading takes the focus, so that it's read out, and a second Enter doesn't skip it.
   <h2 tabindex="-1" autofocus>{wording.headline(outcome)}</h2>
   <p class="account">{wording.account(outcome)}</p>
+  <Pull outcome={outcome}/>
   <div class="actions">
     if not game.current.is_on_last_song() {
       <button class="primary" on.click={game.next_song()}>
         "Next song"<Icon name={icons.arrow_right}/>
       </button>
     }
+  </div>
+}
+
+view Pull(outcome: Outcome) {
+  live percent = outcome.verdict().pull
+
+  <div class="pull">
+    <h3>
+      "Pull of the last chorus "
+      <strong>
+        if @percent is some(percent) { "{percent}%" } else { "–" }
+      </strong>
+    </h3>
+    <div class="track"><div style.width="{@percent else 0}%"></div></div>
+    <p>{wording.pull(outcome)}</p>
+    <p class="route">{wording.route(outcome.journey)}</p>
   </div>
 }

@@ -12,6 +12,7 @@
 
 /* The steps would look like marks on the slider. */
 .searching .stairs { opacity: 0; }
+.revealed .stairs { inset: 0 max(88px, 17%) 0 3%; }
 
 .stair {
   position: absolute;
@@ -19,9 +20,9 @@
   display: flex;
   flex-direction: column;
   align-items: center;
-  justify-content: flex-start;
+  justify-content: flex-end;
   gap: 0;
-  padding: 1.4cqh 0 0;
+  padding: 0 0 8cqh;
   border: 0;
   border-top: 5px solid #8f6aa8;
   border-radius: 4px 4px 0 0;

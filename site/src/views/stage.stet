@@ -3,19 +3,22 @@ import ../game
 import ../performance
 import ../staircase { Step }
 import ./choir { Candle, Choir }
+import ./gauge { Gauge }
 import ./nave { Nave }
 import ./voice_slider { VoiceSlider }
 
 pub view Stage() {
-  live steps = staircase.veiled(game.journey.lifts.size)
+  live revealed = game.current.outcome().map(outcome => staircase.revealed(outcome))
+  live steps = @revealed?.steps else staircase.veiled(game.journey.lifts.size)
 
   <div class="stage {game.phase.name}">
-    <Nave step={performance.step}/>
+    <Nave step={performance.step} is_dim={@revealed is not none}/>
     <div class="stairs">
       for step in @steps { <Stair step={step}/> }
       <div class="candle" style.bottom="{@steps[0].level}%"><Candle/></div>
       if @steps.get(performance.step) is some(step) { <Singers step={step}/> }
     </div>
+    if @revealed is some(revealed) { <Gauge picture={revealed}/> }
     <Lyrics/>
     if game.phase == :searching { <VoiceSlider/> }
   </div>
