@@ -21,8 +21,8 @@ pub const tick = 170ms
 
 const chorus_words: List<(Text, Vowel)> = [
   ("Hal", :ah), ("le", :eh), ("lu", :oo), ("jah, ", :ah),
-  ("hal", :ah), ("le", :eh), ("lu", :oo), ("jah, ", :ah),
-  ("oh ", :oh), ("yes", :eh),
+  ("hal", :ah), ("le", :eh), ("lu", :oo), ("jah! ", :ah),
+  ("Oh ", :oh), ("yes", :eh),
 ]
 
 // The syllable on which a chorus comes to rest in its key.

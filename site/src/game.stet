@@ -2,8 +2,11 @@
 import router
 import ./concert { Concert, Number }
 import ./performance
+import ./pitch { Pitch }
+import ./replay
 import ./slide { Slide }
 import ./soloist
+import ./song { Phrase }
 
 pub type Phase = waiting | listening | searching | revealed
 
@@ -30,11 +33,17 @@ pub action listen() {
   @phase = :searching
 }
 
+// Whatever was singing has to stop first, or it would hush the next sound when its own time is up.
+fn stop_singing(on_step: Int) {
+  listen.stop()
+  sing_again.stop()
+  soloist.stop()
+  performance.stop(on_step)
+}
+
 // A song can't be paused, since the point is to carry its first note through all of it.
 pub fn go_to_start() {
-  listen.stop()
-  soloist.stop()
-  performance.stop(0)
+  stop_singing(0)
   @phase = :waiting
 }
 
@@ -55,9 +64,28 @@ pub fn grab_voice() {
 
 pub fn answer() {
   if @phase != :searching or not @has_heard_voice { return }
-  soloist.stop()
   @current.answer(slide.pitch_at(@journey, @slid))
   @phase = :revealed
+  replay_journey()
+}
+
+action sing_again(phrases: List<Phrase>) {
+  restart if running
+
+  soloist.stop()
+  await performance.perform(phrases)
+}
+
+pub fn replay_journey() { sing_again(replay.journey(@current.song())) }
+
+pub fn audition(step: Int) {
+  outcome = @current.outcome() else return
+  sing_again([replay.audition(@current.song(), step, outcome.answer)])
+}
+
+pub fn hear_note(note: Pitch) {
+  stop_singing(performance.step)
+  soloist.sing(note)
 }
 
 pub fn next_song() {

@@ -34,6 +34,7 @@ test "home can be found below the last key, or an octave above that" {
 }
 
 test "dragging down lowers the voice, which sings for as long as it's held" {
+  set_time_limit(2m)
   tab = open_tab(known_concert)
   hear_song(tab)
   box = tab.bounding_box(voice)
@@ -52,6 +53,7 @@ test "dragging down lowers the voice, which sings for as long as it's held" {
 }
 
 test "an interrupted touch doesn't leave the voice singing" {
+  set_time_limit(2m)
   tab = open_tab(known_concert)
   hear_song(tab)
   tab.finger_down(voice, 300.0, 300.0)

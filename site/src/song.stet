@@ -16,7 +16,7 @@ pub data Syllable {
   lead: Pitch?,
 }
 
-pub type Section = call | chorus | turn | amen
+pub type Section = call | chorus | turn | amen | replay
 
 // `step` is where the choir stands. A turn is sung from the step that it's leaving.
 pub data Phrase { section: Section, step: Int, syllables: List<Syllable> }

@@ -51,6 +51,7 @@ view Listening() {
     :chorus =>
       ("Lift {phrase.step} of {game.journey.lifts.size}", "It feels like home here too. It isn’t.")
     :amen => ("Still got it?", "The closing chord leaves your note out.")
+    :replay => return
   }
 
   <h2>{title}</h2>

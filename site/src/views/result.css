@@ -1,3 +1,7 @@
+.first { color: var(--home); }
+.yours { color: var(--yours); }
+.last { color: var(--last); }
+
 .pull { display: grid; gap: 0.6rem; padding: 0.8rem 1rem; border-radius: 12px; background: var(--well); }
 .pull p { font-size: 0.92rem; }
 h3 { display: flex; align-items: baseline; justify-content: space-between; margin: 0; font-size: 1rem; font-weight: 500; }

@@ -2,6 +2,7 @@
 import icons { Icon }
 import ../concert { Outcome }
 import ../game
+import ../pitch { Pitch, semitone }
 import ../wording
 
 pub view Result() {
@@ -10,6 +11,11 @@ pub view Result() {
   // The heading takes the focus, so that it's read out, and a second Enter doesn't skip it.
   <h2 tabindex="-1" autofocus>{wording.headline(outcome)}</h2>
   <p class="account">{wording.account(outcome)}</p>
+  <div class="actions" role="group" aria-label="Compare the notes">
+    <NoteButton class="first" label="Home" note={outcome.journey.home() * semitone}/>
+    <NoteButton class="yours" label="Yours" note={outcome.answer}/>
+    <NoteButton class="last" label="Last key" note={outcome.journey.final_tonic() * semitone}/>
+  </div>
   <Pull outcome={outcome}/>
   <div class="actions">
     if not game.current.is_on_last_song() {
@@ -17,7 +23,15 @@ pub view Result() {
         "Next song"<Icon name={icons.arrow_right}/>
       </button>
     }
+    <button on.click={game.replay_journey()}>
+      <Icon name={icons.rotate_ccw}/>"Replay the journey"
+    </button>
   </div>
+  <p class="hint">"Press any step to hear your note in that key."</p>
+}
+
+view NoteButton(label: Str, note: Pitch, ...button) {
+  <button on.click={game.hear_note(note)} ...><Icon name={icons.volume_2}/>{label}</button>
 }
 
 view Pull(outcome: Outcome) {

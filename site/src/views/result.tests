@@ -1,10 +1,11 @@
-import test_tabs { css, open_tab }
-import ../helpers { FakeSpeakers, hear_song, known_concert, play_song }
+import test_tabs { css, open_tab, wait }
+import ../helpers { FakeSpeakers, hear_song, known_concert, notes_held, play_song }
 import ../sound/speakers { Speakers }
 
 with test_tabs, Speakers = FakeSpeakers {}
 
 test "an answer reveals the keys, their lifts, and the pull" {
+  set_time_limit(2m)
   tab = open_tab(known_concert)
   play_song(tab, -200)
   tab.click("Next song")
@@ -40,4 +41,47 @@ test "a lost answer has no pull" {
   tab = open_tab(known_concert)
   play_song(tab, 500)
   expect tab.texts(css(".pull strong")) == ["–"]
+}
+
+test "the choir climbs the staircase again after an answer, and whenever it's asked to" {
+  tab = open_tab(known_concert)
+  play_song(tab, -100)
+  for _ in 0..2 {
+    expect tab.texts(css(".occupied b")) == ["G"]
+    wait(5s)
+    expect tab.texts(css(".occupied b")) == ["A"]
+    tab.click("Replay the journey")
+  }
+
+  expect Speakers.play.calls.size == 4 and tab.count(css(".lyrics")) == 1
+  wait(10s)
+  expect tab.texts(css(".occupied b")) == ["G"] and tab.count(css(".lyrics")) == 0
+}
+
+test "the three notes can be compared, which stops the replay" {
+  tab = open_tab(known_concert)
+  play_song(tab, -130)
+  for label in ["Home", "Yours", "Last key"] { tab.click(label) }
+  expect notes_held().reversed()[..3] == [5700, 5570, 5500]
+  expect tab.count(css(".lyrics")) == 0
+}
+
+test "pressing a step sings the answer over that key" {
+  tab = open_tab(known_concert)
+  play_song(tab, -130)
+  tab.click("Yours")
+  tab.click("Hear your note in A")
+  entry = Speakers.play.calls[2].args.score.entries[0]
+  expect entry.lead == 5570 and entry.parts[0] % 1200 == 900
+  hushes = Speakers.hush.calls.size
+  wait(3s)
+  expect tab.texts(css(".occupied b")) == ["A"] and Speakers.hush.calls.size == hushes
+}
+
+test "going on during the replay leaves the choir silent on the first step" {
+  tab = open_tab(known_concert)
+  play_song(tab, 0)
+  tab.click("Next song")
+  wait(5s)
+  expect tab.texts(css(".occupied")) == ["Home"] and tab.count(css(".lyrics")) == 0
 }

@@ -29,12 +29,15 @@
   background: linear-gradient(#0000, #140b1ed9) #4a2a5e;
   box-shadow: inset 1px 0 #ffffff12;
   color: #d8c6e6;
+  opacity: 1;
   transition: height 0.8s, background-color 0.6s, border-color 0.6s;
 }
 
 .stair b { font: 600 clamp(1rem, 3.6cqw, 1.9rem) / 1.15 var(--font-heading); }
 .stair small { font-size: clamp(0.72rem, 1.8cqw, 0.92rem); color: inherit; }
 .stair.occupied { border-color: #fbe9c6; background-color: #7b3f78; color: #fff; }
+.stair:enabled:hover { background-color: #8f4b8b; }
+.stair:disabled { cursor: default; }
 
 .candle {
   position: absolute;

@@ -25,16 +25,21 @@ pub view Stage() {
 }
 
 view Stair(step: Step) {
-  <div
-    class="stair"
+  live is_revealed = game.phase == :revealed
+
+  <button
+    class="stair plain"
     class.occupied={step.number == performance.step}
     style.left="{step.left}%"
     style.width="{step.width}%"
     style.height="{step.level}%"
+    aria-label={if @is_revealed { some("Hear your note in {step.name}") } else { none }}
+    disabled={not @is_revealed}
+    on.click={game.audition(step.number)}
   >
     <b>{step.name}</b>
     <small>{step.caption}</small>
-  </div>
+  </button>
 }
 
 view Singers(step: Step) {
