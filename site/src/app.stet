@@ -1,15 +1,27 @@
+import widgets/toasts
+import ./game
 import ./sound/speakers { Speakers, WebAudio }
+import ./views/finale { Finale }
 import ./views/panel { Panel }
+import ./views/progress { Progress }
 import ./views/stage { Stage }
 
 with Speakers = WebAudio {}
 
 view Page() {
   <div class="page dark">
-    <header><h1>"Remember the " <em>"First Key"</em></h1></header>
+    <header>
+      <h1>"Remember the " <em>"First Key"</em></h1>
+      <Progress/>
+    </header>
     <main>
-      <Stage/>
-      <Panel/>
+      if game.phase == :finished {
+        <Finale/>
+      } else {
+        <Stage/>
+        <Panel/>
+      }
     </main>
+    <toasts.ToastList/>
   </div>
 }

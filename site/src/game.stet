@@ -8,7 +8,7 @@ import ./slide { Slide }
 import ./soloist
 import ./song { Phrase }
 
-pub type Phase = waiting | listening | searching | revealed
+pub type Phase = waiting | listening | searching | revealed | finished
 
 pub var current = Concert(number_in_address() else random_number())
 pub var phase = Phase.waiting
@@ -88,7 +88,15 @@ pub fn hear_note(note: Pitch) {
   soloist.sing(note)
 }
 
-pub fn next_song() {
+pub fn go_on() {
+  stop_singing(0)
+  @phase = if @current.is_on_last_song() { :finished } else { :waiting }
   @current.advance()
+}
+
+pub fn new_concert() {
+  // Otherwise a reload would go back to the concert that a friend had linked to.
+  if router.query("concert") is not none { router.replace("?") }
+  @current = Concert(random_number())
   go_to_start()
 }

@@ -13,6 +13,8 @@ pub fn distance(cents: Int) -> Text {
   "{(F64(size) / F64(semitone)).to_fixed(1)} semitones"
 }
 
+pub fn percent(share: Int?) -> Text { share.map(it => "{it}%") else "–" }
+
 pub fn headline(outcome: Outcome) -> Text {
   verdict = outcome.verdict()
   if verdict.miss.abs() <= in_tune { return "Right on the note." }

@@ -15,7 +15,7 @@ pub view Panel() {
       :waiting => <Waiting/>
       :listening => <Listening/>
       :searching => <Searching/>
-      :revealed => <Result/>
+      :revealed | :finished => <Result/>
     }
   </section>
 }

@@ -18,11 +18,10 @@ pub view Result() {
   </div>
   <Pull outcome={outcome}/>
   <div class="actions">
-    if not game.current.is_on_last_song() {
-      <button class="primary" on.click={game.next_song()}>
-        "Next song"<Icon name={icons.arrow_right}/>
-      </button>
-    }
+    <button class="primary" on.click={game.go_on()}>
+      if game.current.is_on_last_song() { "See how you did" } else { "Next song" }
+      <Icon name={icons.arrow_right}/>
+    </button>
     <button on.click={game.replay_journey()}>
       <Icon name={icons.rotate_ccw}/>"Replay the journey"
     </button>
@@ -40,9 +39,7 @@ view Pull(outcome: Outcome) {
   <div class="pull">
     <h3>
       "Pull of the last chorus "
-      <strong>
-        if @percent is some(percent) { "{percent}%" } else { "–" }
-      </strong>
+      <strong>{wording.percent(@percent)}</strong>
     </h3>
     <div class="track"><div style.width="{@percent else 0}%"></div></div>
     <p>{wording.pull(outcome)}</p>

@@ -1,0 +1,36 @@
+// Adds up how some songs went.
+import ./concert { Outcome }
+import ./verdict { Verdict }
+
+// A lost answer has no pull, so the average pull is only over the songs that were `measured`.
+pub data Tally {
+  songs: Size = 0,
+  found: Size = 0,
+  total_miss: Size = 0,
+  measured: Size = 0,
+  total_pull: Size = 0,
+}
+
+pub fn Tally.of(outcomes: [Outcome]) -> Tally {
+  var tally = Tally {}
+  for outcome in outcomes { tally.add(outcome.verdict()) }
+  tally
+}
+
+pub fn Tally.add(edit self, verdict: Verdict) {
+  @songs += 1
+  @total_miss += verdict.miss.abs()
+  if verdict.is_home() { @found += 1 }
+  if verdict.pull is some(pull) {
+    @measured += 1
+    @total_pull += pull
+  }
+}
+
+pub fn Tally.average_miss(self) -> Int? { average(@total_miss, @songs) }
+
+pub fn Tally.average_pull(self) -> Int? { average(@total_pull, @measured) }
+
+fn average(total: Int, count: Int) -> Int? {
+  if count == 0 { none } else { (total + count / 2) / count }
+}

@@ -1,0 +1,53 @@
+import test_tabs { BrowserTab, css, open_tab }
+import ../helpers { FakeSpeakers, known_concert, play_song }
+import ../sound/speakers { Speakers }
+
+with test_tabs, Speakers = FakeSpeakers {}
+
+// The answers are 0, 300, 800, 20 and 400 cents above home.
+fn finished_concert() -> BrowserTab {
+  tab = open_tab(known_concert)
+  for cents in [-200, 0, 400, 420] {
+    play_song(tab, cents)
+    tab.click("Next song")
+  }
+
+  play_song(tab, -400)
+  tab.click("See how you did")
+  tab
+}
+
+test "the finale lists every song, and adds them up" {
+  tab = finished_concert()
+  expect tab.texts(css(".songs li")) == [
+    "Right on the note. G + 2 semitones = A 0% pull",
+    "The last chorus got you. F + 1 + 2 semitones = A♭ 100% pull",
+    "You left the staircase. B + 1 + 1 + 2 semitones = E♭ – pull",
+    "You found home. A + 1 + 3 + 2 + 2 semitones = F 3% pull",
+    "Lift 3 stayed with you. A♭ + 2 + 1 + 1 + 1 + 3 semitones = E 50% pull",
+  ]
+  expect tab.is_visible("You found home in 2 of 5 songs.")
+  expect tab.texts(css("dd")) == ["38%", "2.2 semitones"]
+  expect tab.count(css(".candles .flame")) == 2
+}
+
+test "a challenge links to the same concert" {
+  tab = finished_concert()
+  tab.click("Challenge a friend")
+  copied = tab.copied() else ""
+  expect copied.starts_with("I remembered the first key in 2 of 5 songs. Can you? http")
+  expect copied.ends_with(known_concert)
+}
+
+test "a new concert starts afresh, and drops the old one's address" {
+  tab = finished_concert()
+  tab.click("New concert")
+  expect tab.is_visible("Song 1 of 5 · 1 lift") and tab.count(css(".candles .flame")) == 0
+  expect tab.address() == "/"
+}
+
+test "an address with a bad number still gives a concert" {
+  tab = open_tab("/?concert={each("", "0", "-3", "x", "99999999999999999999")}")
+  tab.click("Hear the choir")
+  expect tab.is_visible("This is home.")
+}
