@@ -29,6 +29,17 @@ pub fn Concert.new(number: Number) -> Concert {
   Concert { number, journeys: List.filled_by(most_lifts, i => Journey.random(edit rng, i + 1)) }
 }
 
+// A concert at its first unanswered song, or at its last if they've all been answered.
+pub fn Concert.resumed(number: Number, answers: [Pitch]) -> Concert {
+  var resumed = Concert(number)
+  for answer in answers {
+    resumed.answer(answer)
+    resumed.advance()
+  }
+
+  resumed
+}
+
 pub fn Concert.journey(self) -> Journey { @journeys[@position] }
 
 pub fn Concert.song(self) -> Song {

@@ -4,20 +4,26 @@ import ./concert { Concert, Number }
 import ./performance
 import ./pitch { Pitch }
 import ./replay
+import ./saved
 import ./slide { Slide }
 import ./soloist
 import ./song { Phrase }
 
 pub type Phase = waiting | listening | searching | revealed | finished
 
-pub var current = Concert(number_in_address() else random_number())
-pub var phase = Phase.waiting
+pub var current = first_concert()
+pub var phase: Phase = if @current.outcome() is none { :waiting } else { :finished }
 pub var slid: Slide = 0
 
 // Nobody should answer with a note that they haven't heard.
 pub var has_heard_voice = false
 
 pub live journey = @current.journey()
+
+fn first_concert() -> Concert {
+  number = number_in_address() else saved.last_number() else random_number()
+  Concert.resumed(number, saved.answers_to(number))
+}
 
 fn number_in_address() -> Number? { Number.of(try router.query("concert")?.to_int()) }
 
@@ -65,6 +71,7 @@ pub fn grab_voice() {
 pub fn answer() {
   if @phase != :searching or not @has_heard_voice { return }
   @current.answer(slide.pitch_at(@journey, @slid))
+  saved.keep_answer(@current)
   @phase = :revealed
   replay_journey()
 }
@@ -98,5 +105,6 @@ pub fn new_concert() {
   // Otherwise a reload would go back to the concert that a friend had linked to.
   if router.query("concert") is not none { router.replace("?") }
   @current = Concert(random_number())
+  saved.keep_place(@current)
   go_to_start()
 }

@@ -1,4 +1,5 @@
 // Adds up how some songs went.
+import json { Json }
 import ./concert { Outcome }
 import ./verdict { Verdict }
 
@@ -10,6 +11,8 @@ pub data Tally {
   measured: Size = 0,
   total_pull: Size = 0,
 }
+
+pub Tally is Json
 
 pub fn Tally.of(outcomes: [Outcome]) -> Tally {
   var tally = Tally {}
@@ -31,6 +34,18 @@ pub fn Tally.average_miss(self) -> Int? { average(@total_miss, @songs) }
 
 pub fn Tally.average_pull(self) -> Int? { average(@total_pull, @measured) }
 
+pub fn Tally.percent_found(self) -> Int? { average(100 * @found, @songs) }
+
 fn average(total: Int, count: Int) -> Int? {
   if count == 0 { none } else { (total + count / 2) / count }
 }
+
+// Every song that has been answered, by its number of lifts.
+pub data History { by_lifts: Map<Int, Tally> = Map() }
+pub History is Json
+
+pub fn History.add(edit self, outcome: Outcome) {
+  @by_lifts.get_or_insert(outcome.journey.lifts.size, Tally {}).add(outcome.verdict())
+}
+
+pub fn History.after(self, lift_count: Int) -> Tally { @by_lifts.get(lift_count) else Tally {} }

@@ -7,6 +7,7 @@ import ../game
 import ../staircase
 import ../tally { Tally }
 import ../wording
+import ./history { HistoryChart }
 
 pub view Finale() {
   live outcomes = game.current.outcomes()
@@ -43,6 +44,7 @@ pub view Finale() {
       </button>
     </div>
     <p class="hint">"Your friend will hear the same five songs."</p>
+    <HistoryChart/>
   </section>
 }
 

@@ -29,6 +29,7 @@ test "the finale lists every song, and adds them up" {
   expect tab.is_visible("You found home in 2 of 5 songs.")
   expect tab.texts(css("dd")) == ["38%", "2.2 semitones"]
   expect tab.count(css(".candles .flame")) == 2
+  expect tab.attribute(css(".songs li:last-child path"), "d") == "M0 -39 h99"
 }
 
 test "a challenge links to the same concert" {
@@ -44,10 +45,23 @@ test "a new concert starts afresh, and drops the old one's address" {
   tab.click("New concert")
   expect tab.is_visible("Song 1 of 5 · 1 lift") and tab.count(css(".candles .flame")) == 0
   expect tab.address() == "/"
+  tab.reload()
+  expect tab.is_visible("Song 1 of 5 · 1 lift")
 }
 
 test "an address with a bad number still gives a concert" {
   tab = open_tab("/?concert={each("", "0", "-3", "x", "99999999999999999999")}")
   tab.click("Hear the choir")
   expect tab.is_visible("This is home.")
+}
+
+test "the history counts each answer once, from every tab and across a reload" {
+  other = open_tab(known_concert)
+  tab = finished_concert()
+  play_song(other, 0)
+  tab.reload()
+  expect tab.is_visible("You found home in 2 of 5 songs.")
+  expect tab.texts(css(".history li"))
+    == ["1 of 2 1 lift", "0 of 1 2 lifts", "0 of 1 3 lifts", "1 of 1 4 lifts", "0 of 1 5 lifts"]
+  expect (tab.attribute(css(".history li:first-child .bar div"), "style") else "").contains("50%")
 }
