@@ -40,3 +40,11 @@ test "nothing sounds until it's asked for, and then it's the song that the addre
   tab.click("Hear the choir")
   expect Speakers.play.calls.map(call => call.args.score) == [Score.of(Concert(3).song().phrases)]
 }
+
+test "the chart follows the chords that are being sung" {
+  tab = open_tab("/")
+  tab.click("Hear the choir")
+  expect tab.texts(css(".changes li")) == ["unison", "I", "IV/1", "I"]
+  wait(4s)
+  expect tab.texts(css(".now")) == ["IV/1"] and tab.texts(css(".sung")) == ["Home…", "this", "is"]
+}

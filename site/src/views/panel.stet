@@ -3,6 +3,7 @@ import icons { Icon }
 import ../game
 import ../performance
 import ../slide { notch }
+import ../song { Phrase }
 import ./result { Result }
 
 pub view Panel() {
@@ -59,6 +60,25 @@ view Listening() {
   <div class="actions">
     <button on.click={game.go_to_start()}><Icon name={icons.square}/>"Stop"</button>
   </div>
+  <Changes phrase={phrase}/>
+}
+
+// The chords are numerals, which read the same in every key and so give nothing away.
+view Changes(phrase: Phrase) {
+  <figure>
+    <figcaption>
+      if phrase.section == :turn {
+        "The chords, in the coming key"
+      } else {
+        "The chords, in this key"
+      }
+    </figcaption>
+    <ol class="changes">
+      for index, syllable in phrase.syllables key index {
+        <li class.now={index == performance.syllable_index}>{syllable.chord_name}</li>
+      }
+    </ol>
+  </figure>
 }
 
 view Searching() {

@@ -1,0 +1,16 @@
+figure { margin: 0.5rem 0 0; }
+figcaption { margin: 0 0 0.6rem; color: var(--quiet); font-size: 0.85rem; }
+.changes { display: grid; grid-template-columns: repeat(4, 1fr); gap: 0.4rem; margin: 0; padding: 0; list-style: none; }
+
+.changes li {
+  margin: 0;
+  padding: 0.7rem 0;
+  border-radius: 8px;
+  background: var(--well);
+  color: var(--quiet);
+  font: 1.2rem / 1.2 var(--font-heading);
+  text-align: center;
+  transition: background-color 0.15s;
+}
+
+.changes .now { background: #7b3f78; color: #fff; }
