@@ -63,6 +63,11 @@ h2 { font-size: 2.2rem; line-height: 1.1; text-wrap: balance; outline: none; }
   .page { gap: 0.6rem; padding: 0.7rem 0.8rem 1.5rem; }
   main { grid-template-columns: minmax(0, 1fr); align-content: start; gap: 0; }
   main > :first-child { height: max(18rem, 47svh); }
+
+  /* A finger needs all the slider that it can get. */
+  main > .searching:first-child { height: max(18rem, 100svh - 19rem); }
+  .searching + .panel .eyebrow { display: none; }
+
   .panel { gap: 0.75rem; padding: 1rem 0.3rem 0; }
   h1 { font-size: 1.25rem; }
   h2 { font-size: 1.65rem; }

@@ -1,6 +1,6 @@
 import test_tabs { css, open_tab, wait }
 import ./concert { Concert }
-import ./helpers { FakeSpeakers }
+import ./helpers { FakeSpeakers, hear_song, known_concert }
 import ./sound/score { Score }
 
 with test_tabs, Speakers = FakeSpeakers {}
@@ -47,4 +47,28 @@ test "the chart follows the chords that are being sung" {
   expect tab.texts(css(".changes li")) == ["unison", "I", "IV/1", "I"]
   wait(4s)
   expect tab.texts(css(".now")) == ["IV/1"] and tab.texts(css(".sung")) == ["Home…", "this", "is"]
+}
+
+test "a double click moves on by just one screen, and every screen fits a small phone" {
+  set_time_limit(3m)
+  tab = open_tab(known_concert)
+  tab.resize(340, 700)
+  tab.store(:session, "bookmark", `{"number":3,"answers":[6000,6000,6000,6000]}`)
+  tab.reload()
+  tab.double_click("Hear the choir")
+  expect tab.is_visible("This is home.") and not tab.overflows_horizontally(css("html"))
+  wait(1m)
+  tab.click("Hear the voice")
+  expect not tab.overflows_horizontally(css("html"))
+  tab.double_click("This is home")
+  expect tab.is_visible("See how you did") and not tab.overflows_horizontally(css("html"))
+  tab.double_click("See how you did")
+  expect tab.is_visible("New concert") and not tab.overflows_horizontally(css("html"))
+}
+
+test "clicking about at random breaks nothing" {
+  set_time_limit(3m)
+  tab = open_tab(known_concert)
+  hear_song(tab)
+  tab.run_random_steps(40)
 }

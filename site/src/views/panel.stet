@@ -40,6 +40,13 @@ view Waiting() {
       <Icon name={icons.play}/>"Hear the choir"
     </button>
   </div>
+  <p class="hint">
+    if game.current.position == 0 {
+      "Turn your sound on, and take your phone off silent."
+    } else {
+      "Humming helps. Doing it in silence is the real test."
+    }
+  </p>
 }
 
 view Listening() {

@@ -26,7 +26,10 @@ pub view Result() {
       <Icon name={icons.rotate_ccw}/>"Replay the journey"
     </button>
   </div>
-  <p class="hint">"Press any step to hear your note in that key."</p>
+  <p class="hint">
+    "Press any step to hear your note in that key. "
+    "A semitone is one piano key to the next, and has 100 cents."
+  </p>
 }
 
 view NoteButton(label: Str, note: Pitch, ...button) {

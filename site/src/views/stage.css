@@ -42,6 +42,7 @@
 .candle {
   position: absolute;
   left: 0.3%;
+  z-index: 1;
   width: clamp(13px, 2.6cqw, 24px);
   transition: bottom 0.8s;
 }
@@ -69,3 +70,9 @@
 
 .lyrics span { transition: color 0.15s; }
 .lyrics .sung { color: #fff3da; }
+
+/* A low stage has no room for the words under the names of the keys. */
+@container (max-height: 28rem) {
+  .stair { padding-bottom: 3cqh; }
+  .lyrics { inset: 0 0 auto; padding: 2cqh 0 5cqh; background: linear-gradient(#1a1026 55%, #0000); }
+}

@@ -43,7 +43,8 @@ view Stair(step: Step) {
 }
 
 view Singers(step: Step) {
-  live section = performance.phrase?.section
+  live is_rising = performance.phrase?.section is some(:turn | :amen)
+  live is_rejoicing = game.current.outcome()?.verdict().is_home() == true
 
   <div
     class="singers"
@@ -51,7 +52,7 @@ view Singers(step: Step) {
     style.bottom="{step.level}%"
     style.width="{step.width * 0.8}%"
   >
-    <Choir vowel={performance.syllable?.vowel} has_hands_up={@section is some(:turn | :amen)}/>
+    <Choir vowel={performance.syllable?.vowel} has_hands_up={@is_rising or @is_rejoicing}/>
   </div>
 }
 
