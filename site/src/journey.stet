@@ -63,6 +63,7 @@ pub fn Journey.final_key(self) -> PitchClass {
 pub fn Journey.tonic(self, step: Int) -> Note {
   require 0 <= step <= @lifts.size
   claim result % 12 == (@opening + total(@lifts[..step])) % 12
+  claim 53 <= result <= 75  // In a song, the lead's range is F3 to E♭5.
 
   pitch.first_from(lowest_home, @opening) + @height(step)
 }
