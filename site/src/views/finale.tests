@@ -28,7 +28,8 @@ test "the finale lists every song, and adds them up" {
   ]
   expect tab.is_visible("You found home in 2 of 5 songs.")
   expect tab.texts(css("dd")) == ["38%", "2.2 semitones"]
-  expect tab.count(css(".candles .flame")) == 2
+  flames = [1, 2, 3, 4, 5].map(song => tab.count(css(".candles > :nth-child({song}) .flame")))
+  expect flames == [1, 0, 0, 1, 0]
   expect tab.attribute(css(".songs li:last-child path"), "d") == "M0 -39 h99"
 }
 

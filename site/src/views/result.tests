@@ -25,6 +25,13 @@ test "an answer reveals the keys, their lifts, and the pull" {
 
   filled = tab.bounding_box(css(".track div")).width / tab.bounding_box(css(".track")).width
   expect filled.to_fixed(2) == "0.33"
+
+  // The tide reaches the answer, and the choir stands on whichever step is pressed.
+  expect (tab.bounding_box(css(".tide")).y - stairs[1].y).abs() < 1.0
+  tab.click("Hear your note in G♭")
+  choir = tab.bounding_box(css(".singers"))
+  expect (choir.y + choir.height - stairs[1].y).abs() < 1.0
+  expect stairs[1].x < choir.x and choir.x + choir.width < stairs[2].x
 }
 
 test "the next song's keys are hidden until it's answered" {
