@@ -70,5 +70,7 @@ pub fn Concert.answer(edit self, answer: Pitch) {
 }
 
 pub fn Concert.advance(edit self) {
+  claim @answers == old @answers and @journeys == old @journeys
+
   if @answers.size > @position and not @is_on_last_song() { @position += 1 }
 }
