@@ -64,8 +64,46 @@ pub proof fn octaves_count_the_same(journey: Journey, answer: Pitch, other: Pitc
   claim judge(journey, answer) == judge(journey, other)
 }
 
+// The miss is the answer's distance from the closest home note, and no note is closer than the one
+// that's named.
+pub proof fn the_miss_is_the_shortest(journey: Journey, answer: Pitch) {
+  spec verdict = judge(journey, answer)
+  claim (100 * journey.opening + verdict.miss - answer) % 1200 == 0 and -600 <= verdict.miss < 600
+  claim (answer - 100 * verdict.nearest + 1250) % 1200 <= 100
+}
+
+// How far a height is below the first step or above the last.
+spec fn overshoot(height: Int, top: Int) -> Int { max(0, max(-height, height - top)) }
+
+// The height is the answer's own note, and no other octave of it is closer to the staircase.
+pub proof fn the_closest_octave_is_read(journey: Journey, answer: Pitch, octaves: Int) {
+  spec top = 100 * journey.lifts.sum(lift => Int(lift))
+  spec height = judge(journey, answer).height
+  claim (100 * journey.opening + height - answer) % 1200 == 0
+  claim overshoot(height, top) <= overshoot(height + 1200 * octaves, top)
+}
+
+pub proof fn the_pull_is_the_share_of_the_climb(journey: Journey, answer: Pitch) {
+  spec top = 100 * journey.lifts.sum(lift => Int(lift))
+  spec height = judge(journey, answer).height
+  spec pull = judge(journey, answer).pull
+  claim (pull is none) == (overshoot(height, top) > 200)
+  claim if -200 <= height <= 0 { pull == 0 }
+  claim if top <= height <= top + 200 { pull == 100 }
+
+  // In between, it's within half a percent of the exact share.
+  claim if 0 <= height <= top {
+    pull is some(percent) and -top < 2 * (percent * top - 100 * height) <= top
+  }
+}
+
 // The step whose own home note the answer is, if there is one.
 pub fn Verdict.step(self, journey: Journey) -> Int? {
+  claim match result {
+    some(step) => 0 <= step <= journey.lifts.size and journey.key(step) == @nearest
+    none => every step in 0..=journey.lifts.size { journey.key(step) != @nearest }
+  }
+
   for step in 0..=journey.lifts.size {
     if journey.key(step) == @nearest { return step }
   }
