@@ -54,8 +54,11 @@ pub fn judge(journey: Journey, answer: Pitch) -> Verdict {
   above_home = answer - journey.opening * semitone
   top = journey.climb() * semitone
   miss = fold(above_home, 0)
-  height = fold(above_home, top / 2)
   nearest = pitch.class_of(journey.opening + whole_semitones(miss))
+
+  // A note can be as far above the last step as it is below the first. It's then read as below,
+  // unless it has been given the last key's name.
+  height = fold(above_home, if nearest == journey.final_key() { top } else { top / 2 })
   Verdict { miss, height, pull: pull_at(height, top), nearest }
 }
 

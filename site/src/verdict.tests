@@ -28,6 +28,13 @@ test "after a long climb, the last key is at the top although it's just below a 
   expect judge(journey, 7160) == Verdict { miss: -40, height: -40, pull: 0, nearest: 0 }
 }
 
+test "an answer that's as close to both ends is below the first, unless it's named for the last" {
+  to_b = Journey.of(0, [3, 3, 3, 2]) else panic("it's a valid journey")
+  to_b_flat = Journey.of(0, [3, 3, 3, 1]) else panic("it's a valid journey")
+  expect judge(to_b, 7150) == Verdict { miss: -50, height: 1150, pull: 100, nearest: 11 }
+  expect judge(to_b_flat, 7100) == Verdict { miss: -100, height: -100, pull: 0, nearest: 11 }
+}
+
 test "an answer lands on a step only if it's that key's own note" {
   steps = [6210, 6300, 5190, 6700].map(answer => judge(d_to_g(), answer).step(d_to_g()) else -1)
   expect steps == [0, -1, 1, 2]

@@ -16,6 +16,10 @@ pub fn distance(cents: Int) -> Text {
 pub fn percent(share: Int?) -> Text { share.map(it => "{it}%") else "–" }
 
 pub fn headline(outcome: Outcome) -> Text {
+  spec judged = outcome.verdict()
+  claim (result == "Right on the note." or result == "You found home.") == judged.is_home()
+  claim (result == "The last chorus got you.") == (judged.nearest == outcome.journey.final_key())
+
   verdict = outcome.verdict()
   if verdict.miss.abs() <= in_tune { return "Right on the note." }
   match verdict.step(outcome.journey) {
@@ -46,6 +50,13 @@ pub fn account(outcome: Outcome) -> Text {
 }
 
 pub fn pull(outcome: Outcome) -> Text {
+  claim match outcome.verdict().pull {
+    none => result.starts_with("Your note was too far")
+    some(0) => result.starts_with("Your memory didn’t follow")
+    some(100) => result.starts_with("Your memory followed")
+    some(share) => result.starts_with("Your memory rose {share}%")
+  }
+
   verdict = outcome.verdict()
   (first, last) = (pitch.name(outcome.journey.opening), pitch.name(outcome.journey.final_key()))
   match verdict.pull {
@@ -53,6 +64,25 @@ pub fn pull(outcome: Outcome) -> Text {
     some(0) => "Your memory didn’t follow the choir up to {last}."
     some(100) => "Your memory followed the choir all the way up to {last}."
     some(percent) => "Your memory rose {percent}% of the way from {first} to {last}."
+  }
+}
+
+// The headline and the pull are shown together, so neither may contradict the other. After a climb
+// of one semitone, home and the last key meet at 50%.
+pub proof fn the_headline_agrees_with_the_pull(outcome: Outcome) {
+  spec said = headline(outcome)
+  claim match outcome.verdict().pull {
+    none => said == "You left the staircase."
+    some(share) => match said[..] {
+      "Right on the note." => share <= 10
+      "You found home." => share < 50
+      "You came down too far." => share == 0
+      "Just next door." => share <= 50
+      "The last chorus got you." => share >= 50
+      "You kept on climbing." => share == 100
+      "You left the staircase." => false
+      else => 0 < share < 100
+    }
   }
 }
 

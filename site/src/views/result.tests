@@ -50,6 +50,16 @@ test "a lost answer has no pull" {
   expect tab.texts(css(".pull strong")) == ["–"]
 }
 
+// The song climbs eleven semitones from A♭ to G, and the answer is halfway from G to the next A♭.
+test "the headline and the pull agree about a note that's between the last key and home" {
+  tab = open_tab("/?concert=1")
+  tab.store(:session, "bookmark", `{"number":1,"answers":[6000,6000,6000]}`)
+  tab.reload()
+  play_song(tab, each(-1150, 50))
+  expect tab.is_visible("The last chorus got you.") and tab.texts(css(".pull strong")) == ["100%"]
+  expect tab.is_visible("Your memory followed the choir all the way up to G.")
+}
+
 test "the choir climbs the staircase again after an answer, and whenever it's asked to" {
   tab = open_tab(known_concert)
   play_song(tab, -100)
