@@ -67,6 +67,9 @@ fn pick<T: Copy>(edit rng: Rng, choices: [T]) -> T {
 }
 
 pub fn chorus(edit rng: Rng) -> List<Cue> {
+  claim result.size > arrival
+  claim every i in [0, arrival, result.size - 1] { result[i].numeral == :one }
+
   away = pick(edit rng, followers(:one))
   rest = pick(edit rng, followers(away))
   approach = pick(edit rng, followers(rest))

@@ -43,6 +43,8 @@ pub fn Concert.resumed(number: Number, answers: [Pitch]) -> Concert {
 pub fn Concert.journey(self) -> Journey { @journeys[@position] }
 
 pub fn Concert.song(self) -> Song {
+  claim result.journey == @journeys[@position]
+
   var rng = random.stream(@number, @position + 1)
   song.arrange(@journey(), edit rng)
 }
@@ -51,10 +53,18 @@ pub fn Concert.is_on_last_song(self) -> Bool { @position == @journeys.size - 1 }
 
 // How the current song went, once it has been answered.
 pub fn Concert.outcome(self) -> Outcome? {
+  claim (result is none) == (@answers.size == @position)
+  claim if result is some(outcome) {
+    outcome.journey == @journeys[@position] and outcome.answer == @answers[@position]
+  }
+
   Outcome { journey: @journey(), answer: try @answers.get(@position) }
 }
 
 pub fn Concert.outcomes(self) -> List<Outcome> {
+  claim result.map(outcome => outcome.answer) == @answers
+  claim every i, outcome in result { outcome.journey == @journeys[i] }
+
   List.filled_by(@answers.size, i => Outcome { journey: @journeys[i], answer: @answers[i] })
 }
 

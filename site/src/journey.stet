@@ -49,7 +49,12 @@ pub fn Journey.height(self, step: Int) -> Int {
 
 pub fn Journey.climb(self) -> Int { @height(@lifts.size) }
 
-pub fn Journey.key(self, step: Int) -> PitchClass { pitch.class_of(@opening + @height(step)) }
+pub fn Journey.key(self, step: Int) -> PitchClass {
+  require 0 <= step <= @lifts.size
+  claim result == (@opening + @lifts[..step].sum(lift => Int(lift))) % 12
+
+  pitch.class_of(@opening + @height(step))
+}
 
 pub fn Journey.final_key(self) -> PitchClass {
   // The final key is the opening key plus the listed steps, and is never the opening key again.

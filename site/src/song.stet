@@ -1,10 +1,11 @@
 // The arranger, which takes a chart through a journey's keys and gives every voice its notes.
 import random { Rng }
 import ./chart { Cue, Vowel }
-import ./chord
+import ./chord { Numeral }
 import ./journey { Journey }
 import ./pitch { Pitch, semitone }
-import ./voicing { Voicing }
+import ./verdict
+import ./voicing { Part, Voicing }
 
 // `lead` is what the single voice sings over the choir, if it's singing.
 pub data Syllable {
@@ -29,14 +30,55 @@ spec fn Syllable.sounds(self, class: Int) -> Bool {
     or (@lead is some(lead) and lead % 1200 == class * 100)
 }
 
+// The last chord stands on the opening key plus the lifts, and nobody in it sings the answer.
 spec fn closes(phrase: Phrase, journey: Journey) -> Bool {
   last = phrase.syllables.last() else return false
   final_key = (journey.opening + journey.lifts.sum(lift => Int(lift))) % 12
-  last.voicing.bass % 12 == final_key and not last.sounds(journey.opening)
+  last.voicing.bass % 12 == final_key
+    and last.lead == 100 * journey.final_tonic()
+    and not last.sounds(journey.opening)
 }
 
+// Whichever voice the listener follows, its first note would be a perfect answer.
+spec fn opens(phrase: Phrase, journey: Journey) -> Bool {
+  first = phrase.syllables.first() else return false
+  lead = first.lead else return false
+  lead == 100 * journey.home()
+    and verdict.judge(journey, lead).miss == 0
+    and every part: Part { (100 * first.voicing.note(part) - lead) % 1200 == 0 }
+}
+
+// The choir sings the chord that's named, in a step's key, and the lead only sings that key's note.
+spec fn Syllable.is_in_key(self, journey: Journey, step: Int) -> Bool {
+  is_as_named = any numeral: Numeral {
+    numeral.label == @chord_name and @voicing.is_numeral(numeral, journey.key(step))
+  }
+
+  is_as_named and (@lead is none or @lead == 100 * journey.tonic(step))
+}
+
+// A chorus is in its step's key throughout, and starts, arrives and ends on that key's own chord.
+spec fn is_chorus(phrase: Phrase, journey: Journey, step: Int) -> Bool {
+  sung = phrase.syllables
+  phrase.section == :chorus
+    and phrase.step == step
+    and sung.size > chart.arrival
+    and sung.all(syllable => syllable.is_in_key(journey, step))
+    and [0, chart.arrival, sung.size - 1].all(i => sung[i].voicing.rests_in(journey.key(step)))
+}
+
+spec fn turns_into(phrase: Phrase, journey: Journey, step: Int) -> Bool {
+  phrase.section == :turn
+    and phrase.step == step - 1
+    and phrase.syllables.all(syllable => syllable.is_in_key(journey, step))
+}
+
+// A song is a call, a chorus on each step with a turn between them, and an amen.
 pub type Song { pub readonly journey: Journey, pub readonly phrases: List<Phrase> }
-  // The last chord stands on the opening key plus the lifts, and nobody in it sings the answer.
+  claim @phrases.size == 2 * @journey.lifts.size + 3
+  claim opens(@phrases[0], @journey)
+  claim every step in 0..=@journey.lifts.size { is_chorus(@phrases[2 * step + 1], @journey, step) }
+  claim every step in 1..=@journey.lifts.size { turns_into(@phrases[2 * step], @journey, step) }
   claim @phrases.last() is some(phrase) and closes(phrase, @journey)
 
 pub fn arrange(journey: Journey, edit rng: Rng) -> Song {
@@ -45,6 +87,10 @@ pub fn arrange(journey: Journey, edit rng: Rng) -> Song {
   chorus = chart.chorus(edit rng)
   var phrases: List<Phrase> = [call(journey)]
   for step in 0..=journey.lifts.size {
+    invariant phrases.size == max(1, 2 * step) and opens(phrases[0], journey)
+    invariant every done in 0..step { is_chorus(phrases[2 * done + 1], journey, done) }
+    invariant every done in 1..step { turns_into(phrases[2 * done], journey, done) }
+
     if step > 0 {
       turn = sing(chart.turn(edit rng), journey, step, last_voicing(phrases))
       phrases.push(Phrase { section: :turn, step: step - 1, syllables: turn })
@@ -52,6 +98,7 @@ pub fn arrange(journey: Journey, edit rng: Rng) -> Song {
 
     syllables = sing(chorus, journey, step, last_voicing(phrases))
     phrases.push(Phrase { section: :chorus, step, syllables })
+    prove is_chorus(phrases[2 * step + 1], journey, step)
   }
 
   phrases.push(amen(journey, last_voicing(phrases)))
@@ -60,6 +107,8 @@ pub fn arrange(journey: Journey, edit rng: Rng) -> Song {
 
 // Everyone holds the home note by itself, and then its chord opens around it.
 fn call(journey: Journey) -> Phrase {
+  claim opens(result, journey)
+
   unison = Syllable {
     word: "Home… ",
     vowel: :oh,
@@ -91,7 +140,14 @@ fn amen(journey: Journey, before: Voicing?) -> Phrase {
   Phrase { section: :amen, step, syllables: [approach, closing] }
 }
 
+spec fn Syllable.follows(self, cue: Cue, journey: Journey, step: Int) -> Bool {
+  @is_in_key(journey, step) and @voicing.is_numeral(cue.numeral, journey.key(step))
+}
+
 fn sing(cues: [Cue], journey: Journey, step: Int, before: Voicing?) -> List<Syllable> {
+  claim result.size == cues.size
+  claim every i, cue in cues { result[i].follows(cue, journey, step) }
+
   var syllables = List<Syllable>(), previous = before
   for cue in cues {
     syllable = voice(cue, journey, step, previous)
@@ -103,13 +159,17 @@ fn sing(cues: [Cue], journey: Journey, step: Int, before: Voicing?) -> List<Syll
 }
 
 fn voice(cue: Cue, journey: Journey, step: Int, before: Voicing?) -> Syllable {
+  claim result.follows(cue, journey, step)
+
   melody = resting_note(journey, step) + cue.rise
+  chosen = voicing.choose(cue.numeral.in_key(journey.key(step)), melody, before)
+  proof voicing.spells_its_numeral(chosen, cue.numeral, journey.key(step))
   Syllable {
     word: cue.word,
     vowel: cue.vowel,
     ticks: cue.ticks,
     chord_name: cue.numeral.label,
-    voicing: voicing.choose(cue.numeral.in_key(journey.key(step)), melody, before),
+    voicing: chosen,
     lead: if cue.has_lead { lead_on(journey, step) } else { none },
   }
 }
@@ -120,7 +180,7 @@ fn lead_on(journey: Journey, step: Int) -> Pitch { journey.tonic(step) * semiton
 const lowest_resting_note = 66
 
 fn resting_note(journey: Journey, step: Int) -> Int {
-  home_chord = chord.Numeral.one.in_key(journey.opening)
+  home_chord = Numeral.one.in_key(journey.opening)
   notes = home_chord.tones.map(tone => pitch.first_from(lowest_resting_note, tone))
   (notes.min() else panic("the one chord has three tones")) + journey.height(step)
 }

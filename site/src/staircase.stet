@@ -39,6 +39,13 @@ pub fn veiled(lift_count: Int) -> List<Step> {
 pub data Revealed { steps: List<Step>, first: F64, last: F64, answer: F64 }
 
 pub fn revealed(outcome: Outcome) -> Revealed {
+  claim result.steps.size == outcome.journey.lifts.size + 1
+  claim every number, shown in result.steps {
+    shown.number == number and shown.name == pitch.name(outcome.journey.key(number))
+  }
+
+  claim every i, lift in outcome.journey.lifts { result.steps[i + 1].caption == "+{lift}" }
+
   journey = outcome.journey
   answer = outcome.verdict().height
   top = journey.climb() * semitone

@@ -1,6 +1,6 @@
 // Shares a chord's notes among the four parts of the choir.
-import ./chord { Chord }
-import ./pitch { Note }
+import ./chord { Chord, Numeral }
+import ./pitch { Note, PitchClass }
 
 // The ranges are E2 to C4, C3 to G4, G3 to D5, and C4 to A5.
 pub table Part | lowest: Note | highest: Note {
@@ -33,6 +33,26 @@ pub fn Voicing.note(self, part: Part) -> Note {
 
 pub spec fn Voicing.spells(self, chord: Chord) -> Bool {
   @bass % 12 == chord.bass and chord.has(@tenor) and chord.has(@alto) and chord.has(@soprano)
+}
+
+// How many semitones a note is above the nearest `key` that's at or below it.
+spec fn degree(note: Int, key: Int) -> Int { (note - key + 12) % 12 }
+
+pub spec fn Voicing.is_numeral(self, numeral: Numeral, key: Int) -> Bool {
+  degree(@bass, key) == numeral.bass and every note in [@tenor, @alto, @soprano] {
+    degree(note, key) == numeral.bass or numeral.tones.has(degree(note, key))
+  }
+}
+
+pub proof fn spells_its_numeral(voicing: Voicing, numeral: Numeral, key: PitchClass) {
+  require voicing.spells(numeral.in_key(key))
+  claim voicing.is_numeral(numeral, key) by { cases numeral }
+}
+
+// The bass has the key's own note, and everyone else has a note of its major chord.
+pub spec fn Voicing.rests_in(self, key: Int) -> Bool {
+  degree(@bass, key) == 0
+    and every note in [@tenor, @alto, @soprano] { degree(note, key) is 0 | 4 | 7 }
 }
 
 // Chooses the fullest voicing that follows smoothly from the one before, with the sopranos near
