@@ -40,7 +40,7 @@ spec fn closes(phrase: Phrase, journey: Journey) -> Bool {
 }
 
 // Whichever voice the listener follows, its first note would be a perfect answer.
-spec fn opens(phrase: Phrase, journey: Journey) -> Bool {
+pub spec fn opens(phrase: Phrase, journey: Journey) -> Bool {
   first = phrase.syllables.first() else return false
   lead = first.lead else return false
   lead == 100 * journey.home()
@@ -103,6 +103,13 @@ pub fn arrange(journey: Journey, edit rng: Rng) -> Song {
 
   phrases.push(amen(journey, last_voicing(phrases)))
   Song { journey, phrases }
+}
+
+pub fn Song.chorus(self, step: Int) -> Phrase {
+  require 0 <= step <= @journey.lifts.size
+  claim is_chorus(result, @journey, step)
+
+  @phrases[2 * step + 1]
 }
 
 // Everyone holds the home note by itself, and then its chord opens around it.
