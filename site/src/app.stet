@@ -1,5 +1,7 @@
 import widgets/toasts
 import ./game
+import ./performance
+import ./soloist
 import ./sound/speakers { Speakers, WebAudio }
 import ./views/finale { Finale }
 import ./views/panel { Panel }
@@ -7,6 +9,10 @@ import ./views/progress { Progress }
 import ./views/stage { Stage }
 
 with Speakers = WebAudio {}
+
+// Nothing gets to the speakers without the claims that these two make.
+claim never uses Speakers.play except [performance.perform]
+claim never uses Speakers.hold except [soloist.sing]
 
 view Page() {
   <div class="page dark">

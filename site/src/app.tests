@@ -1,6 +1,7 @@
 import test_tabs { css, open_tab, wait }
 import ./concert { Concert }
-import ./helpers { FakeSpeakers, hear_song, known_concert }
+import ./helpers { FakeSpeakers, hear_song, known_concert, notes_held, voice }
+import ./pitch
 import ./sound/score { Score }
 
 with test_tabs, Speakers = FakeSpeakers {}
@@ -39,6 +40,38 @@ test "nothing sounds until it's asked for, and then it's the song that the addre
   expect Speakers.play.calls.is_empty()
   tab.click("Hear the choir")
   expect Speakers.play.calls.map(call => call.args.score) == [Score.of(Concert(3).song().phrases)]
+}
+
+// This listener knows only what the speakers were given, and when.
+test "a perfect ear finds every home note, and hears each step's key while the choir is on it" {
+  set_time_limit(3m)
+  tab = open_tab("/?concert={each(1, 4)}")
+  for lift_count in 1..=5 {
+    tab.click("Hear the choir")
+    entries = Speakers.play.calls.last()?.args.score.entries else panic("the choir is singing")
+    var keys_heard = List<Text>(), elapsed = 0ms
+    for step in 0..=lift_count {
+      // This is during the last syllable of that step's chorus.
+      moment = 12100ms + 8160ms * step
+      wait(moment - elapsed)
+      elapsed = moment
+      expect tab.count(css(".stair:nth-child({step + 1}).occupied")) == 1
+      sounding = entries.filter(entry => entry.from < F64(moment.ms()) / 1000.0 < entry.to)
+      keys_heard += sounding.map(entry => Text(pitch.name(entry.parts[0] / 100 % 12)))
+    }
+
+    wait(10s)
+    first_note = entries.first()?.lead else panic("the lead opens the song")
+    last_note = entries.last()?.lead else panic("the lead closes the song")
+    tab.type(voice, "{first_note - last_note}")
+    expect notes_held().last() == first_note
+    tab.click("This is home")
+    expect (tab.texts(css(".account"))[0]).ends_with("your note was exactly in tune.")
+    expect tab.texts(css(".stair b")) == keys_heard
+    tab.click(if lift_count < 5 { "Next song" } else { "See how you did" })
+  }
+
+  expect tab.is_visible("You found home in 5 of 5 songs.")
 }
 
 test "the chart follows the chords that are being sung" {

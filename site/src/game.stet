@@ -33,7 +33,7 @@ pub action listen() {
   restart if running
 
   @phase = :listening
-  await performance.perform(@current.song().phrases)
+  await performance.perform_song(@current.song())
   @slid = 0
   @has_heard_voice = false
   @phase = :searching

@@ -1,6 +1,6 @@
 // What the choir is doing at this moment.
 import ./chart { tick }
-import ./song { Phrase, Syllable }
+import ./song { Phrase, Song, Syllable }
 import ./sound/score { Score }
 import ./sound/speakers { Speakers }
 
@@ -12,8 +12,19 @@ pub var step = 0
 
 pub live syllable: Syllable? = @phrase?.syllables.get(@syllable_index)
 
+pub fn perform_song(song: Song) {
+  claim before Speakers.play(played) {
+    played.sings(song.phrases) and played.asks_for(song.journey)
+  }
+
+  await perform(song.phrases)
+}
+
 // Sings the phrases, and returns when they're over.
 pub fn perform(phrases: List<Phrase>) {
+  claim before Speakers.play(played) { played.sings(phrases) }
+  claim Speakers.play.calls.size == 1
+
   Speakers.play(Score.of(phrases))
 
   // Each wait is measured from the start, so that late timers don't add up.

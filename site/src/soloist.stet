@@ -12,6 +12,8 @@ var is_held = false
 pub action sing(pitch: Pitch) {
   restart if running
 
+  claim before Speakers.hold(held) { held == pitch }
+
   @note = pitch
   Speakers.hold(pitch)
   await until not @is_held

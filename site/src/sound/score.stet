@@ -1,7 +1,8 @@
 // Phrases laid out in time, as the synthesizer wants them.
 import ../chart { Vowel, ticks_per_beat }
+import ../journey { Journey }
 import ../pitch { Pitch, semitone }
-import ../song { Phrase }
+import ../song { Phrase, Song, Syllable }
 import ../voicing { Part }
 
 // This leaves time to set up the voices before their first note is due.
@@ -12,22 +13,95 @@ pub data Entry { from: F64, to: F64, word: Text, vowel: Vowel, parts: List<Pitch
 
 pub data Score { entries: List<Entry> = [], claps: List<F64> = [], jingles: List<F64> = [] }
 
+// The ranges are E2 to C4, C3 to G4, G3 to D5, and C4 to A5, and no part crosses another.
+spec fn Entry.is_singable(self) -> Bool {
+  opaque
+
+  [bass, tenor, alto, soprano] = @parts else return false
+  4000 <= bass <= 6000
+    and 4800 <= tenor <= 6700
+    and 5500 <= alto <= 7400
+    and 6000 <= soprano <= 8100
+    and bass <= tenor <= alto <= soprano
+}
+
+spec fn Entry.sings(self, syllable: Syllable) -> Bool {
+  opaque
+
+  written = syllable.voicing
+  @parts == [100 * written.bass, 100 * written.tenor, 100 * written.alto, 100 * written.soprano]
+    and @lead == syllable.lead
+    and @word == syllable.word
+    and @vowel == syllable.vowel
+}
+
+spec fn are_sung(entries: [Entry], written: [Syllable]) -> Bool {
+  entries.size == written.size
+    and every i, entry in entries { entry.sings(written[i]) and entry.is_singable() }
+}
+
+spec fn syllables_of(phrases: [Phrase]) -> [Syllable] {
+  phrases.flat_map(phrase => phrase.syllables)
+}
+
+// Each voice has the notes that were written for it, in order, with none added or left out.
+pub spec fn Score.sings(self, phrases: [Phrase]) -> Bool {
+  are_sung(@entries, syllables_of(phrases))
+}
+
+// Everyone starts on the answer, and the last chord stands on the final key without it.
+pub spec fn Score.asks_for(self, journey: Journey) -> Bool {
+  first = @entries.first() else return false
+  last = @entries.last() else return false
+  first.lead == 100 * journey.home()
+    and first.parts.all(sung => sung % 1200 == 100 * journey.opening)
+    and last.lead == 100 * journey.final_tonic()
+    and last.parts[0] % 1200 == 100 * journey.final_key()
+    and last.parts.all(sung => sung % 1200 != 100 * journey.opening)
+}
+
+pub proof fn a_song_asks_for_its_home_note(score: Score, song: Song) {
+  about score.sings(song.phrases)
+  claim if score.sings(song.phrases) { score.asks_for(song.journey) }
+
+  ends_are_kept(song.phrases)
+}
+
+proof fn ends_are_kept(phrases: [Phrase]) {
+  require phrases.size > 0
+  claim syllables_of(phrases) == phrases[0].syllables + syllables_of(phrases[1..])
+  claim syllables_of(phrases)
+    == syllables_of(phrases[..phrases.size - 1]) + phrases[phrases.size - 1].syllables
+}
+
 fn seconds_at(ticks: Int) -> F64 { F64((lead_in + chart.tick * ticks).ms()) / 1000.0 }
 
-pub fn Score.of(phrases: [Phrase]) -> Score {
-  var score = Score {}, ticks = 0
-  for phrase in phrases {
-    if phrase.section is :chorus | :turn { score.keep_time(phrase, ticks) }
-    for syllable in phrase.syllables {
-      score.entries.push(Entry {
-        from: seconds_at(ticks),
-        to: seconds_at(ticks + syllable.ticks),
-        word: syllable.word,
-        vowel: syllable.vowel,
-        parts: Part.all.map(part => Pitch(syllable.voicing.note(part) * semitone)),
-        lead: syllable.lead,
-      })
+fn Entry.of(syllable: Syllable, start: Int) -> Entry {
+  claim result.sings(syllable) and result.is_singable()
 
+  Entry {
+    from: seconds_at(start),
+    to: seconds_at(start + syllable.ticks),
+    word: syllable.word,
+    vowel: syllable.vowel,
+    parts: Part.all.map(part => Pitch(syllable.voicing.note(part) * semitone)),
+    lead: syllable.lead,
+  }
+}
+
+pub fn Score.of(phrases: [Phrase]) -> Score {
+  claim result.sings(phrases)
+
+  var score = Score {}, ticks = 0
+  for done, phrase in phrases {
+    invariant score.sings(phrases[..done])
+
+    prove syllables_of(phrases[..done + 1]) == syllables_of(phrases[..done]) + phrase.syllables
+    if phrase.section is :chorus | :turn { score.keep_time(phrase, ticks) }
+    for at, syllable in phrase.syllables {
+      invariant are_sung(score.entries, syllables_of(phrases[..done]) + phrase.syllables[..at])
+
+      score.entries.push(Entry.of(syllable, ticks))
       ticks += syllable.ticks
     }
   }
@@ -37,6 +111,8 @@ pub fn Score.of(phrases: [Phrase]) -> Score {
 
 // The claps are on two and four. The tambourine joins at the first lift, and swings each beat.
 fn Score.keep_time(edit self, phrase: Phrase, start: Int) {
+  claim identical(@entries, old @entries)
+
   beats = phrase.syllables.sum(syllable => syllable.ticks) / ticks_per_beat
   for beat in 0..beats {
     ticks = start + beat * ticks_per_beat
