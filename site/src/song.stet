@@ -3,11 +3,12 @@ import random { Rng }
 import ./chart { Cue, Vowel }
 import ./chord { Numeral }
 import ./journey { Journey }
-import ./pitch { Pitch, semitone }
+import ./pitch { Pitch, PitchClass, semitone }
 import ./verdict
 import ./voicing { Part, Voicing }
 
-// `lead` is what the single voice sings over the choir, if it's singing.
+// `lead` is what the single voice sings over the choir, if it's singing. `muted` is a note that
+// mustn't be heard from here on, even as another note's overtone.
 pub data Syllable {
   word: Text,
   vowel: Vowel,
@@ -15,6 +16,7 @@ pub data Syllable {
   chord_name: Text,
   voicing: Voicing,
   lead: Pitch?,
+  muted: PitchClass? = none,
 }
 
 pub type Section = call | chorus | turn | amen | replay
@@ -37,6 +39,7 @@ spec fn closes(phrase: Phrase, journey: Journey) -> Bool {
   last.voicing.bass % 12 == final_key
     and last.lead == 100 * journey.final_tonic()
     and not last.sounds(journey.opening)
+    and last.muted == journey.opening
 }
 
 // Whichever voice the listener follows, its first note would be a perfect answer.
@@ -44,6 +47,7 @@ pub spec fn opens(phrase: Phrase, journey: Journey) -> Bool {
   first = phrase.syllables.first() else return false
   lead = first.lead else return false
   lead == 100 * journey.home()
+    and first.muted is none
     and verdict.judge(journey, lead).miss == 0
     and every part: Part { (100 * first.voicing.note(part) - lead) % 1200 == 0 }
 }
@@ -54,7 +58,7 @@ spec fn Syllable.is_in_key(self, journey: Journey, step: Int) -> Bool {
     numeral.label == @chord_name and @voicing.is_numeral(numeral, journey.key(step))
   }
 
-  is_as_named and (@lead is none or @lead == 100 * journey.tonic(step))
+  is_as_named and @muted is none and (@lead is none or @lead == 100 * journey.tonic(step))
 }
 
 // A chorus is in its step's key throughout, and starts, arrives and ends on that key's own chord.
@@ -142,6 +146,7 @@ fn amen(journey: Journey, before: Voicing?) -> Phrase {
     chord_name: "I",
     voicing: voicing.choose(closing_chord, resting_note(journey, step), approach.voicing),
     lead: lead_on(journey, step),
+    muted: journey.opening,
   }
 
   Phrase { section: :amen, step, syllables: [approach, closing] }

@@ -1,12 +1,16 @@
 // A group of sounds that start together, and can be silenced together.
 import browser
 import random
+import ../pitch { PitchClass, semitone }
 
 pub type Patch {
   pub readonly context: AudioContext,
   pub readonly output: GainNode,
   pub readonly noise: AudioBufferSourceNode,
   sources: List<AudioScheduledSourceNode>,
+  room: GainNode,
+  // The last node on the way from `output` to `room`.
+  outlet: AudioNode,
 }
 
 pub fn Patch.new(church: Church) -> Patch {
@@ -14,7 +18,14 @@ pub fn Patch.new(church: Church) -> Patch {
   output.connect(church.input)
   noise = AudioBufferSourceNode(church.context, buffer: church.noise, loop_value: true)
   noise.start()
-  Patch { context: church.context, output, noise, sources: [noise] }
+  Patch {
+    context: church.context,
+    output,
+    noise,
+    sources: [noise],
+    room: church.input,
+    outlet: output,
+  }
 }
 
 pub fn Patch.start(edit self, oscillator: OscillatorNode) -> OscillatorNode {
@@ -28,6 +39,24 @@ pub fn Patch.fader(self, pan: F64) -> GainNode {
   fader = GainNode(@context, gain: 0)
   fader.connect(StereoPannerNode(@context, pan: pan)).connect(@output)
   fader
+}
+
+// The overtones that aren't octaves begin a twelfth above the basses' lowest note, at B3, and have
+// faded by B7.
+const lowest_overtone = 59
+const highest_overtone = 107
+
+// Filters out a note in each octave, from `at` on. Otherwise a bass's F can ring with a C that's as
+// loud as a sung one. Each cut is about a semitone wide, which spares the notes beside it.
+pub fn Patch.mute(edit self, class: PitchClass, at: F64) {
+  for note in pitch.first_from(lowest_overtone, class)..highest_overtone by 12 {
+    filter =
+      BiquadFilterNode(@context, type: :peaking, frequency: pitch.hertz(note * semitone), q: 140)
+    filter.gain.set_target_at_time(-40, at, 0.01)
+    @outlet.disconnect()
+    @outlet.connect(filter).connect(@room)
+    @outlet = filter
+  }
 }
 
 // It fades first, since a sudden stop would click.

@@ -1,7 +1,7 @@
 // Phrases laid out in time, as the synthesizer wants them.
 import ../chart { Vowel, ticks_per_beat }
 import ../journey { Journey }
-import ../pitch { Pitch, semitone }
+import ../pitch { Pitch, PitchClass, semitone }
 import ../song { Phrase, Song, Syllable }
 import ../voicing { Part }
 
@@ -9,7 +9,15 @@ import ../voicing { Part }
 pub const lead_in = 200ms
 
 // One syllable. Its times are in seconds from the start, and its parts go from bass to soprano.
-pub data Entry { from: F64, to: F64, word: Text, vowel: Vowel, parts: List<Pitch>, lead: Pitch? }
+pub data Entry {
+  from: F64,
+  to: F64,
+  word: Text,
+  vowel: Vowel,
+  parts: List<Pitch>,
+  lead: Pitch?,
+  muted: PitchClass?,
+}
 
 pub data Score { entries: List<Entry> = [], claps: List<F64> = [], jingles: List<F64> = [] }
 
@@ -31,6 +39,7 @@ spec fn Entry.sings(self, syllable: Syllable) -> Bool {
   written = syllable.voicing
   @parts == [100 * written.bass, 100 * written.tenor, 100 * written.alto, 100 * written.soprano]
     and @lead == syllable.lead
+    and @muted == syllable.muted
     and @word == syllable.word
     and @vowel == syllable.vowel
 }
@@ -58,6 +67,7 @@ pub spec fn Score.asks_for(self, journey: Journey) -> Bool {
     and last.lead == 100 * journey.final_tonic()
     and last.parts[0] % 1200 == 100 * journey.final_key()
     and last.parts.all(sung => sung % 1200 != 100 * journey.opening)
+    and last.muted == journey.opening
 }
 
 pub proof fn a_song_asks_for_its_home_note(score: Score, song: Song) {
@@ -86,6 +96,7 @@ fn Entry.of(syllable: Syllable, start: Int) -> Entry {
     vowel: syllable.vowel,
     parts: Part.all.map(part => Pitch(syllable.voicing.note(part) * semitone)),
     lead: syllable.lead,
+    muted: syllable.muted,
   }
 }
 

@@ -60,6 +60,7 @@ fn start_choir(score: Score) {
     (from, to) = (start + entry.from, start + entry.to)
     for i, sung in entry.parts { sections[i].sing(sung, entry.word, entry.vowel, from, to) }
     if entry.lead is some(held) { lead.sing(held, "", :oh, from, to) }
+    if entry.muted is some(class) { patch.mute(class, from) }
   }
 
   band.play_organ(edit patch, score, start)
