@@ -43,14 +43,7 @@ async function recordFrom(skipped, length, rate) {
     }
   }
 
-  async function find(selector) {
-    while (!document.querySelector(selector)) await new Promise(done => setTimeout(done, 20))
-    return document.querySelector(selector)
-  }
-
-  const start = await find(".primary")
-  start.click()
-  await find(".lyrics")
+  await startSong()
   return Array.from((await context.startRendering()).getChannelData(0))
 }
 

@@ -9,6 +9,20 @@ import { join } from "node:path"
 
 export const rate = 24000
 
+// These three run in the page, and a script that's run there can call them.
+function pause(ms) { return new Promise(done => setTimeout(done, ms)) }
+
+async function find(selector) {
+  while (!document.querySelector(selector)) await pause(50)
+  return document.querySelector(selector)
+}
+
+async function startSong() {
+  const start = await find(".primary")
+  start.click()
+  await find(".lyrics")
+}
+
 function serveSite() {
   return createServer((request, response) => {
     const path = new URL(request.url, "http://127.0.0.1").pathname
@@ -55,7 +69,8 @@ export async function withBrowser(work) {
     await send("Page.enable", {}, sessionId)
     await send("Page.addScriptToEvaluateOnNewDocument", { source }, sessionId)
     await send("Page.navigate", { url }, sessionId)
-    const call = { expression: `(${script})(${args})`, awaitPromise: true, returnByValue: true }
+    const expression = `${pause}; ${find}; ${startSong}; (${script})(${args})`
+    const call = { expression, awaitPromise: true, returnByValue: true }
     const { result, exceptionDetails } = await send("Runtime.evaluate", call, sessionId)
     assert.ifError(exceptionDetails)
     await send("Target.closeTarget", { targetId })

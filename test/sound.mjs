@@ -6,12 +6,6 @@ import { measure, notesHeard, rate, withBrowser } from "./recording.mjs"
 
 // This runs in the page. An offline context takes the place of the speakers.
 async function recordSong(rate) {
-  const pause = ms => new Promise(done => setTimeout(done, ms))
-  async function find(selector) {
-    while (!document.querySelector(selector)) await pause(50)
-    return document.querySelector(selector)
-  }
-
   async function slideTo(cents) {
     const slider = await find("input[type=range]")
     slider.dispatchEvent(new PointerEvent("pointerdown", { bubbles: true }))
@@ -32,9 +26,7 @@ async function recordSong(rate) {
   context.resume = async () => {}
   window.AudioContext = function () { return context }
 
-  const start = await find(".primary")
-  start.click()
-  await find(".lyrics")
+  await startSong()
   at(26, () => slideTo(-200))
   at(28, () => slideTo(1020))
   at(30, letGo)
