@@ -1,6 +1,8 @@
 import widgets/toasts
+import ./concert { Concert }
 import ./game
 import ./performance
+import ./saved
 import ./soloist
 import ./sound/speakers { Speakers, WebAudio }
 import ./views/finale { Finale }
@@ -10,9 +12,12 @@ import ./views/stage { Stage }
 
 with Speakers = WebAudio {}
 
-// Nothing gets to the speakers without the claims that these two make.
+// Every note gets to the speakers by way of one of these two, whose claims say which note it is.
 claim never uses Speakers.play except [performance.perform]
 claim never uses Speakers.hold except [soloist.sing]
+
+// A concert is only ever opened with the answers that this tab has saved for it.
+claim never uses Concert.new except [saved.resume]
 
 view Page() {
   <div class="page dark">

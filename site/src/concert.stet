@@ -17,22 +17,34 @@ pub type Concert {
   pub readonly number: Number,
   pub readonly journeys: List<Journey>,
   pub readonly position: Int = 0,
-  answers: List<Pitch> = [],
+  pub readonly answers: List<Pitch> = [],
 }
   // No song is skipped, and none is answered twice.
   claim 0 <= @position < @journeys.size
   claim @answers.size == @position or @answers.size == @position + 1
+  claim every method {
+    @answers.starts_with(old @answers) and @journeys == old @journeys
+  }
 
 // Each song has one more lift than the one before.
 pub fn Concert.new(number: Number) -> Concert {
+  claim result.number == number and result.answers.is_empty() and result.journeys.size == 5
+  claim every i, made in result.journeys { made.lifts.size == i + 1 }
+
   var rng = random.new(number)
   Concert { number, journeys: List.filled_by(most_lifts, i => Journey.random(edit rng, i + 1)) }
 }
 
 // A concert at its first unanswered song, or at its last if they've all been answered.
 pub fn Concert.resumed(number: Number, answers: [Pitch]) -> Concert {
+  claim result.number == number and result.answers == answers[..min(answers.size, 5)]
+  claim result.position == min(answers.size, 4)
+
   var resumed = Concert(number)
-  for answer in answers {
+  for given, answer in answers {
+    invariant resumed.number == number and resumed.journeys.size == 5
+    invariant resumed.answers == answers[..min(given, 5)] and resumed.position == min(given, 4)
+
     resumed.answer(answer)
     resumed.advance()
   }

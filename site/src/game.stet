@@ -21,13 +21,19 @@ pub var has_heard_voice = false
 pub live journey = @current.journey()
 
 fn first_concert() -> Concert {
-  number = number_in_address() else saved.last_number() else random_number()
-  Concert.resumed(number, saved.answers_to(number))
+  saved.resume(number_in_address() else saved.last_number() else random_number())
 }
 
 fn number_in_address() -> Number? { Number.of(try router.query("concert")?.to_int()) }
 
 fn random_number() -> Number { 1 + Random.below(concert.last_number) }
+
+fn unanswered_concert() -> Concert {
+  loop {
+    drawn = saved.resume(random_number())
+    if drawn.answers.is_empty() { return drawn }
+  }
+}
 
 pub action listen() {
   restart if running
@@ -104,7 +110,7 @@ pub fn go_on() {
 pub fn new_concert() {
   // Otherwise a reload would go back to the concert that a friend had linked to.
   if router.query("concert") is not none { router.replace("?") }
-  @current = Concert(random_number())
-  saved.keep_place(@current)
+  @current = unanswered_concert()
+  _ = saved.keep_place(@current)
   go_to_start()
 }

@@ -33,6 +33,7 @@ const usual_lifts: List<Lift> = [1, 1, 1, 2, 2, 3]
 
 pub fn Journey.random(edit rng: Rng, lift_count: Int) -> Journey {
   require 1 <= lift_count <= most_lifts
+  claim result.lifts.size == lift_count
 
   loop {
     lifts = List.filled_by(lift_count, _ => usual_lifts[rng.below(usual_lifts.size)])

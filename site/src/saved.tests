@@ -20,6 +20,60 @@ test "a link to another concert doesn't inherit the answers" {
   expect tab.is_visible("Song 1 of 5 · 1 lift")
 }
 
+test "a visit to another concert doesn't let a song be answered again" {
+  tab = open_tab(known_concert)
+  play_song(tab, 0)
+  tab.visit("/?concert=4")
+  play_song(tab, -100)
+  tab.visit(known_concert)
+  expect tab.is_visible("Song 2 of 5 · 2 lifts") and tab.count(css(".candles .flame")) == 0
+  tab.visit("/?concert=4")
+  expect tab.is_visible("Song 2 of 5 · 2 lifts") and tab.count(css(".candles .flame")) == 1
+}
+
+test "a finished concert is still finished after a new one has begun" {
+  tab = open_tab(known_concert)
+  tab.store(:session, "bookmark", `{"number":3,"answers":[5500,5300,6000,6000,6000]}`)
+  tab.reload()
+  tab.click("New concert")
+  tab.visit(known_concert)
+  expect tab.is_visible("You found home in 2 of 5 songs.")
+}
+
+test "a new concert is an unanswered one, even if this tab has begun nine in ten" {
+  set_time_limit(2m)
+  earlier = List.filled_by(90_000, i => "[{i + 1},[0]]").join(",")
+  tab = open_tab(known_concert)
+  tab.store(:session, "bookmark", `{"number":3,"answers":[0,0,0,0,0],"earlier":[` + earlier + `]}`)
+  tab.reload()
+  tab.click("New concert")
+  expect tab.is_visible("Song 1 of 5 · 1 lift")
+  tab.reload()
+  expect tab.is_visible("Song 1 of 5 · 1 lift")
+}
+
+// Back can bring up a page as it was left, before its song was answered on a later visit.
+test "a page that's out of date can't replace a saved answer, or count its song again" {
+  tab = open_tab(known_concert)
+  tab.store(:session, "bookmark", `{"number":3,"answers":[5700]}`)
+  play_song(tab, -200)
+  expect tab.stored(:local, "history") is none
+  tab.reload()
+  expect tab.is_visible("Song 2 of 5 · 2 lifts") and tab.count(css(".candles .flame")) == 0
+  play_song(tab, 0)
+  expect tab.stored(:local, "history") is not none
+}
+
+test "another tab has its own answers, and leaves this one's alone" {
+  (tab, other) = (open_tab(known_concert), open_tab(known_concert))
+  play_song(tab, 0)
+  other.reload()
+  play_song(other, -200)
+  tab.reload()
+  expect tab.is_visible("Song 2 of 5 · 2 lifts") and tab.count(css(".candles .flame")) == 0
+  expect other.is_visible("Song 1 of 5 · 1 lift") and other.count(css(".candles .flame")) == 1
+}
+
 test "the game goes on if what's saved is damaged, and there's no room to save more" {
   tab = open_tab(known_concert)
   tab.store(:session, "bookmark", `{"number":3,"answers":[-5]}`)
@@ -28,4 +82,7 @@ test "the game goes on if what's saved is damaged, and there's no room to save m
   tab.set_storage_full(true)
   play_song(tab, -200)
   expect tab.is_visible("Right on the note.")
+  tab.click("Next song")
+  play_song(tab, -300)
+  expect tab.count(css(".candles .flame")) == 2
 }
