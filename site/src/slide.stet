@@ -11,6 +11,8 @@ pub type Slide = Int where -octave <= it <= octave
 pub const notch = 10
 
 pub fn pitch_at(journey: Journey, slide: Slide) -> Pitch {
+  claim (result - slide) % 1200 == 100 * journey.final_key()
+
   journey.final_tonic() * semitone + slide
 }
 

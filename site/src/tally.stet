@@ -14,9 +14,24 @@ pub data Tally {
 
 pub Tally is Json
 
+spec fn Tally.adds_up(self, outcomes: [Outcome]) -> Bool {
+  @songs == outcomes.size
+    and @found == outcomes.count(outcome => outcome.verdict().is_home())
+    and @total_miss == outcomes.sum(outcome => outcome.verdict().miss.abs())
+    and @measured == outcomes.count(outcome => outcome.verdict().pull is not none)
+    and @total_pull == outcomes.sum(outcome => outcome.verdict().pull else 0)
+}
+
 pub fn Tally.of(outcomes: [Outcome]) -> Tally {
+  claim result.adds_up(outcomes)
+
   var tally = Tally {}
-  for outcome in outcomes { tally.add(outcome.verdict()) }
+  for done, outcome in outcomes {
+    invariant tally.adds_up(outcomes[..done])
+
+    tally.add(outcome.verdict())
+  }
+
   tally
 }
 
@@ -37,6 +52,10 @@ pub fn Tally.average_pull(self) -> Int? { average(@total_pull, @measured) }
 pub fn Tally.percent_found(self) -> Int? { average(100 * @found, @songs) }
 
 fn average(total: Int, count: Int) -> Int? {
+  require total >= 0 and count >= 0
+  claim (result is none) == (count == 0)
+  claim if result is some(mean) { -count < 2 * (mean * count - total) <= count }
+
   if count == 0 { none } else { (total + count / 2) / count }
 }
 
