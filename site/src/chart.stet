@@ -4,6 +4,9 @@ import ./chord { Numeral }
 
 pub type Vowel = ah | eh | ee | oh | oo
 
+// The tune stays within an octave of its resting note.
+pub type Rise = Int where -12 <= it <= 12
+
 // One sung syllable. `rise` is how far the tune is above its resting note, in semitones, and
 // `has_lead` says that the lead holds the key's home note over it.
 pub data Cue {
@@ -11,7 +14,7 @@ pub data Cue {
   vowel: Vowel,
   numeral: Numeral,
   ticks: Int,
-  rise: Int = 0,
+  rise: Rise = 0,
   has_lead: Bool = false,
 }
 

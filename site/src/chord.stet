@@ -3,6 +3,7 @@ import ./pitch { PitchClass }
 
 // The tones are for the three upper parts to share.
 pub type Chord { pub readonly bass: PitchClass, pub readonly tones: List<PitchClass> }
+  claim @tones.size <= 3
 
 pub fn Chord.has(self, note: Int) -> Bool {
   class = pitch.class_of(note)

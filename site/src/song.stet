@@ -87,6 +87,8 @@ pub type Song { pub readonly journey: Journey, pub readonly phrases: List<Phrase
 
 pub fn arrange(journey: Journey, edit rng: Rng) -> Song {
   claim result.journey == journey
+  claim never panics
+  claim terminates
 
   chorus = chart.chorus(edit rng)
   var phrases: List<Phrase> = [call(journey)]
@@ -192,6 +194,9 @@ fn lead_on(journey: Journey, step: Int) -> Pitch { journey.tonic(step) * semiton
 const lowest_resting_note = 66
 
 fn resting_note(journey: Journey, step: Int) -> Int {
+  require 0 <= step <= journey.lifts.size
+  claim 66 <= result <= 88
+
   home_chord = Numeral.one.in_key(journey.opening)
   notes = home_chord.tones.map(tone => pitch.first_from(lowest_resting_note, tone))
   (notes.min() else panic("the one chord has three tones")) + journey.height(step)

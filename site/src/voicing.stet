@@ -57,24 +57,43 @@ pub spec fn Voicing.rests_in(self, key: Int) -> Bool {
 
 // Chooses the fullest voicing that follows smoothly from the one before, with the sopranos near
 // `melody`.
-pub fn choose(chord: Chord, melody: Int, before: Voicing?) -> Voicing {
+pub fn choose(chord: Chord, melody: Note, before: Voicing?) -> Voicing {
   claim result.spells(chord)
+  claim never panics
 
   candidates(chord).min_by(voicing => cost(voicing, chord, melody, before))
     else panic("each range spans an octave, so every part can at least sing the bass's note")
 }
 
+// There's always a voicing in which each part sings the bass's note, as low as it can.
+spec fn lowest_unison(part: Part, chord: Chord) -> Note {
+  pitch.first_from(part.lowest, chord.bass)
+}
+
 fn candidates(chord: Chord) -> List<Voicing> {
   claim every voicing in result { voicing.spells(chord) }
+  claim not result.is_empty()
 
   var found = List<Voicing>()
-  for bass in notes_for(:bass, chord, 0) {
+  basses = notes_for(:bass, chord, 0)
+  for b, bass in basses {
+    invariant found.size > 0 or not basses[..b].has(lowest_unison(:bass, chord))
+
     if bass % 12 != chord.bass { continue }
-    for tenor in notes_for(:tenor, chord, bass) {
-      for alto in notes_for(:alto, chord, tenor) {
-        for soprano in notes_for(:soprano, chord, alto) {
-          found.push(Voicing { bass, tenor, alto, soprano })
+    tenors = notes_for(:tenor, chord, bass)
+    for t, tenor in tenors {
+      invariant found.size > 0 or not tenors[..t].has(lowest_unison(:tenor, chord))
+
+      altos = notes_for(:alto, chord, tenor)
+      for a, alto in altos {
+        invariant found.size > 0 or not altos[..a].has(lowest_unison(:alto, chord))
+
+        sopranos = notes_for(:soprano, chord, alto)
+        prove if alto == lowest_unison(:alto, chord) {
+          sopranos.has(lowest_unison(:soprano, chord))
         }
+
+        for soprano in sopranos { found.push(Voicing { bass, tenor, alto, soprano }) }
       }
     }
   }
@@ -86,6 +105,10 @@ fn candidates(chord: Chord) -> List<Voicing> {
 fn notes_for(part: Part, chord: Chord, below: Note) -> List<Note> {
   claim every note in result {
     part.lowest <= note <= part.highest and note >= below and chord.has(note)
+  }
+
+  claim every note in max(part.lowest, below)..=part.highest {
+    if chord.has(note) { result.has(note) }
   }
 
   var notes = List<Note>()
