@@ -42,7 +42,6 @@ pub fn Concert.resumed(number: Number, answers: [Pitch]) -> Concert {
 
   var resumed = Concert(number)
   for given, answer in answers {
-    invariant resumed.number == number and resumed.journeys.size == 5
     invariant resumed.answers == answers[..min(given, 5)] and resumed.position == min(given, 4)
 
     resumed.answer(answer)

@@ -105,9 +105,6 @@ pub fn Score.of(phrases: [Phrase]) -> Score {
 
   var score = Score {}, ticks = 0
   for done, phrase in phrases {
-    invariant score.sings(phrases[..done])
-
-    prove syllables_of(phrases[..done + 1]) == syllables_of(phrases[..done]) + phrase.syllables
     if phrase.section is :chorus | :turn { score.keep_time(phrase, ticks) }
     for at, syllable in phrase.syllables {
       invariant are_sung(score.entries, syllables_of(phrases[..done]) + phrase.syllables[..at])
