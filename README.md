@@ -4,7 +4,7 @@ A game for the ear. A synthesized gospel choir sings a home note, and then lifts
 
 Drag the light, or use the arrow keys, and press **This is home**. The choir then climbs the staircase again with its keys named, and a line shows how far the last chorus pulled your memory. Press a step to hear your note in that key.
 
-A concert has five songs, with one to five lifts. At the end you can copy a link that gives a friend the same five. A reload keeps your answers, and your history stays in your browser.
+A concert has five songs, with one to five lifts. At the end you can copy a link that gives a friend the same five. A tab keeps your answers to every concert that you play in it, and your history stays in your browser.
 
     stet run --watch      # serves the page
     stet prove            # proves the claims
@@ -16,27 +16,56 @@ It's written in Stet, whose pages are experimental. It has only been tried in Ch
 ## Choices that the brief left open
 
 - An answer is home if it's less than 50 cents, or half a semitone, from the home note in any octave.
-- The pull is how far the answer lies along the way from the first key to the last, from 0% to 100%. It's read in the octave that's closest to the staircase. An answer that's over two semitones beyond either end has no pull, and is left out of the average.
+- The pull is how far the answer lies along the way from the first key to the last, from 0% to 100%. It's read in the octave that's closest to the staircase. If two are as close, it's the lower, unless the answer is named as the last key's note. An answer that's over two semitones beyond either end has no pull, and is left out of the average.
 - A lift is one, two or three semitones. A song climbs eleven at most, since twelve would end on the answer.
-- Only the closing chord has to leave out the home note. Earlier chords may pass through it, and another note's overtones may still hint at it.
+- Only the closing chord has to leave out the home note. Earlier chords may pass through it. Other notes' overtones would bring it back, most of all after a climb of five, so the synthesizer also filters it out of that chord.
 - A song can be started again before it's answered, but not paused or skipped.
 
 ## What's proved
 
-- The final key is the opening key plus the listed steps, and is never the opening key again. The closing chord has that final key in its bass.
-- Answers that are whole octaves apart get the same verdict. The home note has a pull of 0%. The last key's note has a pull of 100%, and never counts as home.
-- In every chord, the basses stay within E2 to C4, the tenors C3 to G4, the altos G3 to D5 and the sopranos C4 to A5, and no part crosses another. Each key's note, which the lead sings, is within F3 to E♭5.
-- Neither the choir nor the lead has the home note in the closing chord, in any octave.
-- The sliding voice doesn't start at home, and can reach it exactly, going either down or up.
-- Within a concert, no song is skipped, and a second answer can't replace the first.
+**The song**
 
-These are about the notes that are written for any song that the arranger finishes.
+- The final key is the opening key plus the listed steps, and is never the opening key again. The closing chord has that final key in its bass.
+- A song opens with every voice on the note that its answer is judged against.
+- Each chorus is in the key that its step is labeled with. It starts, arrives and ends on that key's chord, each voice has a note of the chord that's named, and the lead sings only that key's note. Each turn is in the coming key. The replay, and a step that's pressed, come to rest in the same keys.
+- In every chord, the basses stay within E2 to C4, the tenors C3 to G4, the altos G3 to D5 and the sopranos C4 to A5, and no part crosses another. Each key's note, which the lead sings, is within F3 to E♭5. The sliding voice can go an octave beyond that.
+- Neither the choir nor the lead has the home note in the closing chord, in any octave.
+- Given a song's keys, the arranger always finishes.
+
+**What the speakers are given**
+
+- Every score that the page plays has exactly the notes that were written, for the same voices and in the same order. So the ranges, the opening note and the closing chord hold for the score too.
+- The sliding voice asks the speakers for the very pitch that it's given.
+
+These stop at the Speakers port. They don't cover when each note sounds, or the sound that Web Audio makes of it.
+
+**The answer**
+
+- Answers that are whole octaves apart get the same verdict. One counts as home just when it's less than 50 cents away, and its miss is the distance to the closest home note.
+- Every answer is read in the octave that's closest to the staircase. Its pull is its share of the climb to the nearest percent, stays at 0% or 100% for two semitones past either end, and isn't given beyond that. The last key's note has a pull of 100%, and never counts as home.
+- The headline and the pull's sentence agree with that figure. For instance, "You found home." comes with under 50%, and "The last chorus got you." with 50% or more.
+- The sliding voice starts on the last key's note, and can reach home exactly, going either down or up.
+- The finale's counts and totals are those of its answers.
+
+**Answering once**
+
+- A concert has five songs, with one to five lifts. No song is skipped, and a second answer can't replace the first.
+- Adding to a tab's record of answers never loses or replaces one, in any concert. A concert that's opened with those answers has them all, and is at its first unanswered song.
+
+This rule stops at the tab. In another tab or browser the same songs can be answered again, and the history counts each try that's made in its browser. They can be answered again after a reload too, if the tab's storage was full, cleared or damaged. If Back brings up a page from before its song was answered, it takes an answer and shows its verdict, but that one isn't saved or counted in the history.
 
 ## What's only tested
 
-- That the arranger does finish, that its chords are whole, that each chorus arrives in its own key, and that the tune rises with each lift.
-- That the page asks its speakers for those notes. test/sound.mjs also records one song from the built page. It checks the opening note, the home chord and the closing chord, that nothing clips, and that the sliding voice is within five cents of where it's put.
-- What the page shows and does: the staircase, the words, the totals, the slider, interrupted gestures, and saving.
+- That the page plays the song that it then judges, and judges the note that the slider sang.
+- That the page saves its record of answers and reads it back, and adds each new answer to the history.
+- That drawing a song's keys finishes, that chords are whole, that the tune rises with each lift, and that the notes are in time with the page.
+- The synthesizer, in the built page:
+  - test/voices.mjs checks the notes that each singer and organ pipe is given in one song.
+  - test/sound.mjs records that song. It checks the opening note, the home chord and the closing chord, that nothing clips, and that the sliding voice is within five cents of where it's put.
+  - test/closing.mjs records a closing chord after each of the eleven climbs. The three loudest notes have to be the written ones, and the home note has to have under 2% of the power from E2 to C7. slow/every_closing.mjs does that from all twelve keys, and is run by hand. The most that it has found is 0.6%.
+- What the page shows and does: the staircase's shape, the other words, the averages, the history, the slider and interrupted gestures.
+
+Saved answers, and the number in a link, are checked for range each time that they're read.
 
 ## The code
 
@@ -44,7 +73,7 @@ It's all in site/src.
 
 | Files | Job |
 |-|-|
-| pitch, journey, slide, verdict, concert, tally | The rules of the game |
+| pitch, journey, slide, verdict, concert, bookmark, tally | The rules of the game |
 | chord, chart, voicing, song, replay | The arranger |
 | staircase, wording | What to draw and say |
 | game, performance, soloist, saved | The page's state |
