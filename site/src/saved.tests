@@ -64,6 +64,12 @@ test "a page that's out of date can't replace a saved answer, or count its song 
   expect tab.stored(:local, "history") is not none
 }
 
+test "a page that Back brings up doesn't ask again for a song that's been answered since" {
+  tab = open_tab(known_concert)
+  tab.store(:session, "bookmark", `{"number":3,"answers":[5700]}`)
+  expect tab.is_visible("Song 2 of 5 · 2 lifts")
+}
+
 test "another tab has its own answers, and leaves this one's alone" {
   (tab, other) = (open_tab(known_concert), open_tab(known_concert))
   play_song(tab, 0)
