@@ -1,4 +1,4 @@
-import test_tabs { css, open_tab }
+import test_tabs { css, open_tab, wait }
 import ./helpers { FakeSpeakers, known_concert, play_song }
 import ./sound/speakers { Speakers }
 
@@ -68,6 +68,23 @@ test "a page that Back brings up doesn't ask again for a song that's been answer
   tab = open_tab(known_concert)
   tab.store(:session, "bookmark", `{"number":3,"answers":[5700]}`)
   expect tab.is_visible("Song 2 of 5 · 2 lifts")
+}
+
+test "wherever a page was left, it catches up with the saved answers just as a reload would" {
+  set_time_limit(2m)
+  tab = open_tab(known_concert)
+  presses = ["Hear the choir", "Hear the voice", "This is home", "Next song"]
+  for done, label in presses[..each(0..=presses.size)] {
+    if done == 1 { wait(30s) }
+    tab.click(label)
+  }
+
+  later = each("5300", "5300,6000,5700,6000")
+  tab.store(:session, "bookmark", `{"number":4,"earlier":[[3,[5700,` + later + `]]]}`)
+  wait(30s)
+  shown = tab.screen()
+  tab.reload()
+  expect shown == tab.screen()
 }
 
 test "another tab has its own answers, and leaves this one's alone" {
