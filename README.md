@@ -52,12 +52,12 @@ These stop at the Speakers port. They don't cover when each note sounds, or the 
 - A concert has five songs, with one to five lifts. No song is skipped, and a second answer can't replace the first.
 - Adding to a tab's record of answers never loses or replaces one, in any concert. A concert that's opened with those answers has them all, and is at its first unanswered song.
 
-This rule stops at the tab. In another tab or browser the same songs can be answered again, and the history counts each try that's made in its browser. They can be answered again after a reload too, if the tab's storage was full, cleared or damaged. If Back brings up a page from before its song was answered, it takes an answer and shows its verdict, but that one isn't saved or counted in the history.
+This rule stops at the tab. In another tab or browser the same songs can be answered again, and the history counts each try that's made in its browser. They can be answered again after a reload too, if the tab's storage was full, cleared or damaged.
 
 ## What's only tested
 
 - That the page plays the song that it then judges, and judges the note that the slider sang.
-- That the page saves its record of answers and reads it back, and adds each new answer to the history.
+- That the page saves its record of answers and reads it back, and adds each new answer to the history. If Back brings up a page from before its song was answered, it catches up with that record.
 - That drawing a song's keys finishes, that chords are whole, that the tune rises with each lift, and that the notes are in time with the page.
 - The synthesizer, in the built page:
   - test/voices.mjs checks the notes that each singer and organ pipe is given in one song.

@@ -12,7 +12,7 @@ import ./song { Phrase }
 pub type Phase = waiting | listening | searching | revealed | finished
 
 pub var current = first_concert()
-pub var phase: Phase = if @current.outcome() is none { :waiting } else { :finished }
+pub var phase = first_phase(@current)
 pub var slid: Slide = 0
 
 // Nobody should answer with a note that they haven't heard.
@@ -22,6 +22,19 @@ pub live journey = @current.journey()
 
 fn first_concert() -> Concert {
   saved.resume(number_in_address() else saved.last_number() else random_number())
+}
+
+fn first_phase(resumed: Concert) -> Phase {
+  if resumed.outcome() is none { :waiting } else { :finished }
+}
+
+// Back can bring up a page as it was left, before its song was answered on a later visit.
+task catch_up {
+  run while not @current.answers.starts_with(saved.resume(@current.number).answers)
+
+  stop_singing(0)
+  @current = saved.resume(@current.number)
+  @phase = first_phase(@current)
 }
 
 fn number_in_address() -> Number? { Number.of(try router.query("concert")?.to_int()) }

@@ -1,4 +1,4 @@
-import test_tabs { css, open_tab, wait }
+import test_tabs { BrowserTab, css, open_tab, wait }
 import ./helpers { FakeSpeakers, known_concert, play_song }
 import ./sound/speakers { Speakers }
 
@@ -52,21 +52,27 @@ test "a new concert is an unanswered one, even if this tab has begun nine in ten
   expect tab.is_visible("Song 1 of 5 · 1 lift")
 }
 
-// Back can bring up a page as it was left, before its song was answered on a later visit.
 test "a page that's out of date can't replace a saved answer, or count its song again" {
   tab = open_tab(known_concert)
-  tab.store(:session, "bookmark", `{"number":3,"answers":[5700]}`)
+  tab.store(:session, "bookmark", `{"number":3,"answers":[5700]}`, is_heard: false)
   play_song(tab, -200)
-  expect tab.stored(:local, "history") is none
+  expect tab.stored(:local, "history") is none and tab.count(css(".candles .flame")) == 0
   tab.reload()
   expect tab.is_visible("Song 2 of 5 · 2 lifts") and tab.count(css(".candles .flame")) == 0
   play_song(tab, 0)
   expect tab.stored(:local, "history") is not none
 }
 
+// A browser has a page read its slots again when Back brings it up. A test's tab has no such step,
+// but another tab's write under the same key has the same effect.
+fn come_back_to(tab: BrowserTab, bookmark: Str) {
+  tab.store(:session, "bookmark", bookmark, is_heard: false)
+  tab.store(:local, "bookmark", "")
+}
+
 test "a page that Back brings up doesn't ask again for a song that's been answered since" {
   tab = open_tab(known_concert)
-  tab.store(:session, "bookmark", `{"number":3,"answers":[5700]}`)
+  come_back_to(tab, `{"number":3,"answers":[5700]}`)
   expect tab.is_visible("Song 2 of 5 · 2 lifts")
 }
 
@@ -80,7 +86,7 @@ test "wherever a page was left, it catches up with the saved answers just as a r
   }
 
   later = each("5300", "5300,6000,5700,6000")
-  tab.store(:session, "bookmark", `{"number":4,"earlier":[[3,[5700,` + later + `]]]}`)
+  come_back_to(tab, `{"number":4,"earlier":[[3,[5700,` + later + `]]]}`)
   wait(30s)
   shown = tab.screen()
   tab.reload()
