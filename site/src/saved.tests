@@ -31,6 +31,17 @@ test "a visit to another concert doesn't let a song be answered again" {
   expect tab.is_visible("Song 2 of 5 · 2 lifts") and tab.count(css(".candles .flame")) == 1
 }
 
+test "playing a friend's link doesn't lose the concert that the tab drew for itself" {
+  tab = open_tab("/")
+  play_song(tab, 0)
+  tab.click("Next song")
+  play_song(tab, 0)
+  tab.visit(known_concert)
+  play_song(tab, 0)
+  tab.visit("/")
+  expect tab.is_visible("Song 3 of 5 · 3 lifts")
+}
+
 test "a finished concert is still finished after a new one has begun" {
   tab = open_tab(known_concert)
   tab.store(:session, "bookmark", `{"number":3,"answers":[5500,5300,6000,6000,6000]}`)
