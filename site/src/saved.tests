@@ -42,6 +42,27 @@ test "playing a friend's link doesn't lose the concert that the tab drew for its
   expect tab.is_visible("Song 3 of 5 · 3 lifts")
 }
 
+test "each address leads back to the songs that were answered there, in any order" {
+  set_time_limit(2m)
+  addresses = ["/", known_concert, "/?concert=4"]
+  var answered = [1, 0, 0]
+  tab = open_tab("/")
+  play_song(tab, 0)
+  for _ in 0..2 {
+    chosen = each(0..addresses.size)
+    tab.visit(addresses[chosen])
+    play_song(tab, 0)
+    answered[chosen] += 1
+  }
+
+  // One more answer at each address would show up at another that had the same concert.
+  for i, address in addresses {
+    tab.visit(address)
+    expect tab.count(css(".candles .to-come")) == 5 - answered[i]
+    play_song(tab, 0)
+  }
+}
+
 test "a finished concert is still finished after a new one has begun" {
   tab = open_tab(known_concert)
   tab.store(:session, "bookmark", `{"number":3,"answers":[5500,5300,6000,6000,6000]}`)
