@@ -20,6 +20,7 @@ It's written in Stet, whose pages are experimental. It has only been tried in Ch
 - A lift is one, two or three semitones. A song climbs eleven at most, since twelve would end on the answer.
 - Only the closing chord has to leave out the home note. Earlier chords may pass through it. Other notes' overtones would bring it back, most of all after a climb of five, so the synthesizer also filters it out of that chord.
 - A song can be started again before it's answered, but not paused or skipped.
+- The plain address opens the tab's own concert, which is the first that it played. Playing a friend's link doesn't change that, but **New concert** does.
 
 ## What's proved
 

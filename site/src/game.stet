@@ -21,7 +21,7 @@ pub var has_heard_voice = false
 pub live journey = @current.journey()
 
 fn first_concert() -> Concert {
-  saved.resume(number_in_address() else saved.last_number() else random_number())
+  saved.resume(number_in_address() else saved.own_number() else random_number())
 }
 
 fn first_phase(resumed: Concert) -> Phase {
@@ -91,6 +91,9 @@ pub fn answer() {
   if @phase != :searching or not @has_heard_voice { return }
   @current.answer(slide.pitch_at(@journey, @slid))
   saved.keep_answer(@current)
+
+  // A link leads back to its concert, but only the plain address leads back to the tab's own.
+  if number_in_address() is none or saved.own_number() is none { saved.make_own(@current.number) }
   @phase = :revealed
   replay_journey()
 }
@@ -124,6 +127,6 @@ pub fn new_concert() {
   // Otherwise a reload would go back to the concert that a friend had linked to.
   if router.query("concert") is not none { router.replace("?") }
   @current = unanswered_concert()
-  _ = saved.keep_place(@current)
+  saved.make_own(@current.number)
   go_to_start()
 }

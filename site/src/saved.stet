@@ -10,18 +10,17 @@ live history_slot = storage.slot("history", History {})
 
 pub live history = @history_slot.value
 
-pub fn last_number() -> Number? { @bookmark_slot.value.number }
+// The concert that opens when the address names none.
+pub fn own_number() -> Number? { @bookmark_slot.value.number }
 
 pub fn resume(number: Number) -> Concert {
   Concert.resumed(number, @bookmark_slot.value.answers_to(number))
 }
 
-// Returns whether the concert had an answer that's new to this tab.
-pub fn keep_place(current: Concert) -> Bool {
-  @bookmark_slot.change(it => it.keep(current.number, current.answers))
-}
+pub fn make_own(number: Number) { @bookmark_slot.change(it => it.move_to(number)) }
 
 pub fn keep_answer(current: Concert) {
   outcome = current.outcome() else return
-  if keep_place(current) { @history_slot.change(it => it.add(outcome)) }
+  is_new = @bookmark_slot.change(it => it.keep(current.number, current.answers))
+  if is_new { @history_slot.change(it => it.add(outcome)) }
 }
