@@ -1,0 +1,25 @@
+#!/usr/bin/env node
+// The built page waits while its sound is held up, and goes on when the sound does.
+import assert from "node:assert/strict"
+import { rate, withBrowser } from "./recording.mjs"
+
+// This runs in the page. An offline context's clock stands still until it's rendered.
+async function stallSong(rate) {
+  const context = new OfflineAudioContext(1, 13 * rate, rate)
+  context.resume = async () => {}
+  window.AudioContext = function () { return context }
+  const heading = () => document.querySelector("h2").textContent
+
+  await startSong()
+  await pause(7000)
+  const stalled = heading()
+  await context.startRendering()
+  while (heading() === stalled) await pause(50)
+  await pause(3000)
+  return [stalled, heading()]
+}
+
+// The call is over at 6.32 seconds, and the turn is from 12.44 to 14.48.
+const headings = await withBrowser(runInTab =>
+  runInTab({ address: "/?concert=3", script: stallSong, args: [rate] }))
+assert.deepEqual(headings, ["This is home.", "Going up…"])
