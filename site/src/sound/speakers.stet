@@ -7,9 +7,12 @@ import ./patch { Church, Patch }
 import ./score { Score }
 import ./voice { Voice }
 
-// Only one thing sounds at a time, so each of these ends whatever came before it.
+// Only one thing sounds at a time, so each sound ends whatever came before it.
 pub port Speakers {
   play(score: Score)
+
+  // How far the score has got, if one is playing. This stands still while the sound is held up.
+  progress() -> Duration?
 
   // The lead holds a note alone, or slides to it if she's holding another.
   hold(pitch: Pitch)
@@ -21,10 +24,14 @@ var church: Church? = none
 var sounding: Patch? = none
 var soloist: Voice? = none
 
+// When the score that's playing began, on the audio clock.
+var score_start: F64? = none
+
 pub data WebAudio {}
 
 pub WebAudio is Speakers {
   fn play(self, score: Score) { start_choir(score) }
+  fn progress(self) -> Duration? { time_played() }
   fn hold(self, pitch: Pitch) { slide_soloist(pitch) }
   fn hush(self) { silence() }
 }
@@ -33,6 +40,11 @@ fn silence() {
   if @sounding is some(patch) { patch.silence() }
   @sounding = none
   @soloist = none
+  @score_start = none
+}
+
+fn time_played() -> Duration? {
+  Duration.from_float_seconds((try @church).context.current_time - (try @score_start))
 }
 
 fn fresh_patch() -> Patch? {
@@ -67,6 +79,7 @@ fn start_choir(score: Score) {
   band.clap(patch, score, start)
   band.shake_tambourine(patch, score, start)
   @sounding = patch
+  @score_start = start
 }
 
 fn slide_soloist(pitch: Pitch) {
