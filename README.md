@@ -19,7 +19,7 @@ It's written in Stet, whose pages are experimental. It has only been tried in Ch
 - The pull is how far the answer lies along the way from the first key to the last, from 0% to 100%. It's read in the octave that's closest to the staircase. If two are as close, it's the lower, unless the answer is named as the last key's note. An answer that's over two semitones beyond either end has no pull, and is left out of the average.
 - A lift is one, two or three semitones. A song climbs eleven at most, since twelve would end on the answer.
 - Only the closing chord has to leave out the home note. Earlier chords may pass through it. Other notes' overtones would bring it back, most of all after a climb of five, so the synthesizer also filters it out of that chord.
-- A song can be started again before it's answered, but not paused or skipped.
+- A song can be started again before it's answered, but not paused or skipped. If the browser holds up the sound, as when you leave the page and come back, the page waits for it.
 - The plain address opens the tab's own concert, which is the first that it played. Playing a friend's link doesn't change that, but **New concert** does.
 
 ## What's proved
@@ -63,6 +63,7 @@ This rule stops at the tab. In another tab or browser the same songs can be answ
 - The synthesizer, in the built page:
   - test/voices.mjs checks the notes that each singer and organ pipe is given in one song.
   - test/sound.mjs records that song. It checks the opening note, the home chord and the closing chord, that nothing clips, and that the sliding voice is within five cents of where it's put.
+  - test/stalled.mjs checks that the page waits while the sound is held up.
   - test/closing.mjs records a closing chord after each of the eleven climbs. The three loudest notes have to be the written ones, and the home note has to have under 2% of the power from E2 to C7. slow/every_closing.mjs does that from all twelve keys, and is run by hand. The most that it has found is 0.6%.
 - What the page shows and does: the staircase's shape, the other words, the averages, the history, the slider and interrupted gestures.
 
@@ -80,5 +81,7 @@ It's all in site/src.
 | game, performance, soloist, saved | The page's state |
 | sound/ | The synthesizer, which uses Web Audio and no samples |
 | views/ | The markup, with each file's styles beside it |
+
+To drive the page with `stet eval`, give it site/src/app.tests, whose speakers are fakes. The real ones keep their own time, which a simulated `wait` doesn't move.
 
 The page uses Stet's look, icons and toasts. It leaves widgets/range_slider, which is for two thumbs, and widgets/shortcuts, since the only keys are the slider's own. It leaves extra/data_table too, because the finale is a list of five pictures in the order that they were sung, with nothing to sort or filter.

@@ -3,17 +3,11 @@ import ./pitch { Pitch }
 import ./sound/score { Score }
 import ./sound/speakers { Speakers }
 
-// Each score is held up for `stall`, once it has got as far as `stall_at`.
-pub data FakeSpeakers { stall_at: Duration = 0s, stall: Duration = 0s, began: MonotonicTime? = none }
+pub data FakeSpeakers {}
 
 pub FakeSpeakers is Speakers {
-  fn play(edit self, _score: Score) { @began = Clock.monotonic() }
-
-  fn progress(self) -> Duration? {
-    elapsed = Clock.monotonic() - (try @began)
-    elapsed - (elapsed - @stall_at).clamp(0s, @stall)
-  }
-
+  fn play(self, _score: Score) {}
+  fn progress(self) -> Duration? { none }
   fn hold(self, _pitch: Pitch) {}
   fn hush(self) {}
 }

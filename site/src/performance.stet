@@ -4,6 +4,8 @@ import ./song { Phrase, Song, Syllable }
 import ./sound/score { Score }
 import ./sound/speakers { Speakers }
 
+const shortest_wait = 20ms
+
 pub var phrase: Phrase? = none
 pub var syllable_index = 0
 
@@ -28,18 +30,29 @@ pub fn perform(phrases: List<Phrase>) {
   Speakers.play(Score.of(phrases))
 
   // Each wait is measured from the start, so that late timers don't add up.
-  var due = Clock.monotonic() + score.lead_in
+  began = Clock.monotonic()
+  var due = score.lead_in
   for current in phrases {
     @phrase = current
     @step = current.step
     for index, sung in current.syllables {
       @syllable_index = index
       due = due + tick * sung.ticks
-      await sleep(due - Clock.monotonic())
+      await reach(due, began)
     }
   }
 
   stop(@step)
+}
+
+// Waits until this much of the score has been played. The sound can start late or be suspended, so
+// the page's own clock only stands in where there's no sound at all.
+fn reach(due: Duration, began: MonotonicTime) {
+  loop {
+    played = Speakers.progress() else (Clock.monotonic() - began)
+    if played >= due { return }
+    await sleep(max(due - played, shortest_wait))
+  }
 }
 
 pub fn stop(on_step: Int) {
