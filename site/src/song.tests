@@ -1,4 +1,5 @@
 import random
+import ./concert { Concert }
 import ./voicing { Part }
 
 fn song_for(opening: pitch.PitchClass, lifts: List<journey.Lift>) -> Song {
@@ -51,4 +52,15 @@ test "each turn leans into the key above, and the tune rises with it" (seed: u32
 
 test "the highest climb can be arranged from every key" {
   expect song_for(each(0..12), [3, 3, 3, 1, 1]).phrases.size == 13
+}
+
+fn tune_of(song: Song, step: Int) -> List<Int> {
+  song.chorus(step).syllables.map(syllable => Int(syllable.voicing.soprano))
+}
+
+// This song climbs eleven semitones from A.
+test "the tune still rises near the top of a long climb" {
+  song = Concert.resumed(110, [0, 0, 0, 0]).song()
+  expect tune_of(song, 4).sum() > tune_of(song, 3).sum()
+  expect Set.of(tune_of(song, 4)).size > 1
 }
