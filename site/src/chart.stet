@@ -4,8 +4,9 @@ import ./chord { Numeral }
 
 pub type Vowel = ah | eh | ee | oh | oo
 
-// The tune stays within an octave of its resting note.
-pub type Rise = Int where -12 <= it <= 12
+// The tune stays within a third of its resting note.
+pub const highest_rise = 4
+pub type Rise = Int where -highest_rise <= it <= highest_rise
 
 // One sung syllable. `rise` is how far the tune is above its resting note, in semitones, and
 // `has_lead` says that the lead holds the key's home note over it.

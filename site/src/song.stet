@@ -195,7 +195,10 @@ const lowest_resting_note = 66
 
 fn resting_note(journey: Journey, step: Int) -> Int {
   require 0 <= step <= journey.lifts.size
-  claim 66 <= result <= 88
+  claim result >= 66
+
+  // The sopranos can reach the top of the tune, however far the song has climbed.
+  claim every rise: chart.Rise { result + rise <= Part.soprano.highest }
 
   home_chord = Numeral.one.in_key(journey.opening)
   notes = home_chord.tones.map(tone => pitch.first_from(lowest_resting_note, tone))
