@@ -190,19 +190,27 @@ fn voice(cue: Cue, journey: Journey, step: Int, before: Voicing?) -> Syllable {
 
 fn lead_on(journey: Journey, step: Int) -> Pitch { journey.tonic(step) * semitone }
 
-// The tune starts low in the sopranos' range, so that it has room to rise with every lift.
-const lowest_resting_note = 66
+// The tune starts on the home chord's first note from here up, or lower if the climb needs the
+// room.
+const usual_start = 66
+
+// The sopranos sing the chord's nearest note to the tune, which may be above it.
+const headroom = 2
 
 fn resting_note(journey: Journey, step: Int) -> Int {
   require 0 <= step <= journey.lifts.size
-  claim result >= 66
+  claim result >= Part.soprano.lowest
 
   // The sopranos can reach the top of the tune, however far the song has climbed.
-  claim every rise: chart.Rise { result + rise <= Part.soprano.highest }
+  claim every rise: chart.Rise { result + rise + headroom <= Part.soprano.highest }
 
   home_chord = Numeral.one.in_key(journey.opening)
-  notes = home_chord.tones.map(tone => pitch.first_from(lowest_resting_note, tone))
-  (notes.min() else panic("the one chord has three tones")) + journey.height(step)
+  highest_start = Part.soprano.highest - headroom - chart.highest_rise - journey.climb()
+  usual = home_chord.tones.map(tone => pitch.first_from(usual_start, tone)).min()
+    else panic("the one chord has three tones")
+  roomy = home_chord.tones.map(tone => pitch.first_from(highest_start - 11, tone)).max()
+    else panic("the one chord has three tones")
+  min(usual, roomy) + journey.height(step)
 }
 
 fn last_voicing(phrases: [Phrase]) -> Voicing? { phrases.last()?.syllables.last()?.voicing }

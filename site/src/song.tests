@@ -64,3 +64,14 @@ test "the tune still rises near the top of a long climb" {
   expect tune_of(song, 4).sum() > tune_of(song, 3).sum()
   expect Set.of(tune_of(song, 4)).size > 1
 }
+
+test "the tune rises with the last half steps of the highest climb" (
+  seed: u32,
+  opening: PitchClass,
+) {
+  var rng = random.new(seed)
+  song = arrange(Journey.of(opening, [3, 3, 3, 1, 1]) else panic("it's a valid journey"), edit rng)
+  for step in 1..=5 {
+    expect tune_of(song, step).sum() > tune_of(song, step - 1).sum()
+  }
+}
