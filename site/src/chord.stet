@@ -14,7 +14,7 @@ pub fn Chord.has(self, note: Int) -> Bool {
 pub table Numeral       | label: Str | bass: Int | tones: [Int] {
   one                   | "I"        | 0         | [4, 7, 0]
   one_seventh           | "I7"       | 0         | [4, 10, 7]
-  one_over_three        | "I/3"      | 4         | [0, 7, 2]
+  one_over_three        | "Iadd9/3"  | 4         | [0, 7, 2]
   one_over_five         | "I/5"      | 7         | [4, 0, 7]
   two_minor             | "ii7"      | 2         | [5, 0, 9]
   two_seventh           | "II7"      | 2         | [6, 0, 9]

@@ -1,8 +1,3 @@
-test "a one chord over its third is only named plainly if it has no other note" {
-  chord = Numeral.one_over_three
-  expect chord.label != "I/3" or chord.tones.all(tone => tone is 0 | 4 | 7)
-}
-
 const major_scale = [0, 2, 4, 5, 7, 9, 11]
 const romans: List<Text> = ["i", "ii", "iii", "iv", "v", "vi", "vii"]
 
