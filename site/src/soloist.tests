@@ -16,6 +16,14 @@ test "the voice starts silent on the last key's note, and sings wherever it's mo
   expect notes_held() == [5700, 5690, 5680, 6890, 6900, 6900]
 }
 
+test "the keys in the hint still work after a button has been clicked" {
+  tab = open_tab(known_concert)
+  hear_song(tab)
+  tab.click("A little lower")
+  tab.press("space")
+  expect notes_held() == [5690, 5690]
+}
+
 test "a note that hasn't been heard can't be the answer" {
   tab = open_tab(known_concert)
   hear_song(tab)
