@@ -19,9 +19,12 @@ test "the voice starts silent on the last key's note, and sings wherever it's mo
 test "the keys in the hint still work after a button has been clicked" {
   tab = open_tab(known_concert)
   hear_song(tab)
-  tab.click("A little lower")
-  tab.press("space")
-  expect notes_held() == [5690, 5690]
+  (button, sung) =
+    each(("A little lower", 5690), ("Hear the voice", 5700), ("A little higher", 5710))
+  tab.click(button)
+  for key in ["space", "down", "up", "enter"] { tab.press(key) }
+  expect notes_held() == [sung, sung, sung - 10, sung]
+  expect tab.is_visible("The last chorus got you.")
 }
 
 test "a note that hasn't been heard can't be the answer" {
