@@ -93,7 +93,9 @@ view Searching() {
   <p>
     "The voice starts where the song ended. Slide it back to the very first note. Any octave counts."
   </p>
-  <div class="actions">
+
+  // A click leaves the focus on the slider, which is what hears the keys in the hint.
+  <div class="actions" on.mousedown={event.prevent_default()}>
     <button aria-label="A little lower" on.click={game.nudge(-notch)}>
       <Icon name={icons.chevron_down}/>
     </button>
