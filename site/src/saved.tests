@@ -147,3 +147,10 @@ test "the game goes on if what's saved is damaged, and there's no room to save m
   play_song(tab, -300)
   expect tab.count(css(".candles .flame")) == 2
 }
+
+test "a song can be answered even if the saved history can't count any higher" {
+  tab = open_tab(known_concert)
+  tab.store(:local, "history", `{"by_lifts":[[1,{"songs":72057594037927936}]]}`)
+  play_song(tab, -200)
+  expect tab.is_visible("Right on the note.")
+}
