@@ -64,6 +64,8 @@ pub data History { by_lifts: Map<Int, Tally> = Map() }
 pub History is Json
 
 pub fn History.add(edit self, outcome: Outcome) {
+  claim never panics  // A history comes from storage, so it can hold any counts.
+
   @by_lifts.get_or_insert(outcome.journey.lifts.size, Tally {}).add(outcome.verdict())
 }
 
