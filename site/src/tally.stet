@@ -1,6 +1,7 @@
 // Adds up how some songs went.
 import json { Json }
 import ./concert { Outcome }
+import ./pitch { octave }
 import ./verdict { Verdict }
 
 // A lost answer has no pull, so the average pull is only over the songs that were `measured`.
@@ -45,6 +46,12 @@ pub fn Tally.add(edit self, verdict: Verdict) {
   }
 }
 
+// No song adds as much as an octave to any total.
+fn Tally.has_room(self) -> Bool {
+  totals = [@songs, @found, @total_miss, @measured, @total_pull]
+  totals.all(total => Size.of(total + octave) is not none)
+}
+
 pub fn Tally.average_miss(self) -> Int? { average(@total_miss, @songs) }
 
 pub fn Tally.average_pull(self) -> Int? { average(@total_pull, @measured) }
@@ -66,7 +73,8 @@ pub History is Json
 pub fn History.add(edit self, outcome: Outcome) {
   claim never panics  // A history comes from storage, so it can hold any counts.
 
-  @by_lifts.get_or_insert(outcome.journey.lifts.size, Tally {}).add(outcome.verdict())
+  edit tally = @by_lifts.get_or_insert(outcome.journey.lifts.size, Tally {})
+  if tally.has_room() { tally.add(outcome.verdict()) }
 }
 
 pub fn History.after(self, lift_count: Int) -> Tally { @by_lifts.get(lift_count) else Tally {} }
