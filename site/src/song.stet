@@ -77,13 +77,27 @@ spec fn turns_into(phrase: Phrase, journey: Journey, step: Int) -> Bool {
     and phrase.syllables.all(syllable => syllable.is_in_key(journey, step))
 }
 
+// Between its unison and its first chorus, a song stays in its first key.
+spec fn stays_home(phrase: Phrase, journey: Journey) -> Bool {
+  phrase.step == 0
+    and every i in 1..phrase.syllables.size { phrase.syllables[i].is_in_key(journey, 0) }
+}
+
+// Between its last chorus and its closing chord, a song stays in its last key.
+spec fn stays_on_top(phrase: Phrase, journey: Journey) -> Bool {
+  top = journey.lifts.size
+  phrase.step == top
+    and every i in 0..phrase.syllables.size - 1 { phrase.syllables[i].is_in_key(journey, top) }
+}
+
 // A song is a call, a chorus on each step with a turn between them, and an amen.
 pub type Song { pub readonly journey: Journey, pub readonly phrases: List<Phrase> }
   claim @phrases.size == 2 * @journey.lifts.size + 3
-  claim opens(@phrases[0], @journey)
+  claim opens(@phrases[0], @journey) and stays_home(@phrases[0], @journey)
   claim every step in 0..=@journey.lifts.size { is_chorus(@phrases[2 * step + 1], @journey, step) }
   claim every step in 1..=@journey.lifts.size { turns_into(@phrases[2 * step], @journey, step) }
   claim @phrases.last() is some(phrase) and closes(phrase, @journey)
+  claim stays_on_top(@phrases[@phrases.size - 1], @journey)
 
 pub fn arrange(journey: Journey, edit rng: Rng) -> Song {
   claim result.journey == journey
@@ -94,6 +108,7 @@ pub fn arrange(journey: Journey, edit rng: Rng) -> Song {
   var phrases: List<Phrase> = [call(journey)]
   for step in 0..=journey.lifts.size {
     invariant phrases.size == max(1, 2 * step) and opens(phrases[0], journey)
+    invariant stays_home(phrases[0], journey)
     invariant every done in 0..step { is_chorus(phrases[2 * done + 1], journey, done) }
     invariant every done in 1..step { turns_into(phrases[2 * done], journey, done) }
 
@@ -120,7 +135,7 @@ pub fn Song.chorus(self, step: Int) -> Phrase {
 
 // Everyone holds the home note by itself, and then its chord opens around it.
 fn call(journey: Journey) -> Phrase {
-  claim opens(result, journey)
+  claim opens(result, journey) and stays_home(result, journey)
 
   unison = Syllable {
     word: "Home… ",
@@ -136,7 +151,7 @@ fn call(journey: Journey) -> Phrase {
 }
 
 fn amen(journey: Journey, before: Voicing?) -> Phrase {
-  claim closes(result, journey)
+  claim closes(result, journey) and stays_on_top(result, journey)
 
   step = journey.lifts.size
   approach = voice(chart.before_closing, journey, step, before)
