@@ -13,6 +13,12 @@ pub data Outcome { journey: Journey, answer: Pitch }
 
 pub fn Outcome.verdict(self) -> Verdict { verdict.judge(@journey, @answer) }
 
+// The words and the finale are claimed in terms of this verdict, so it's tied to the answer here.
+pub proof fn an_outcome_judges_its_own_answer(outcome: Outcome) {
+  spec judged = outcome.verdict()
+  claim (100 * outcome.journey.opening + judged.miss - outcome.answer) % 1200 == 0
+}
+
 pub type Concert {
   pub readonly number: Number,
   pub readonly journeys: List<Journey>,
@@ -38,7 +44,8 @@ pub fn Concert.new(number: Number) -> Concert {
 // A concert at its first unanswered song, or at its last if they've all been answered.
 pub fn Concert.resumed(number: Number, answers: [Pitch]) -> Concert {
   claim result.number == number and result.answers == answers[..min(answers.size, 5)]
-  claim result.position == min(answers.size, 4)
+  claim result.position == min(answers.size, 4) and result.journeys.size == 5
+  claim every i, made in result.journeys { made.lifts.size == i + 1 }
 
   var resumed = Concert(number)
   for given, answer in answers {
@@ -92,6 +99,7 @@ pub fn Concert.answer(edit self, answer: Pitch) {
 
 pub fn Concert.advance(edit self) {
   claim @answers == old @answers and @journeys == old @journeys
+  claim @position == min(@answers.size, @journeys.size - 1)
 
   if @answers.size > @position and not @is_on_last_song() { @position += 1 }
 }

@@ -35,6 +35,9 @@ pub fn headline(outcome: Outcome) -> Text {
 }
 
 pub fn account(outcome: Outcome) -> Text {
+  spec named = "Home was {pitch.name(outcome.journey.opening)}"
+  claim result.starts_with(named + ",") or result.starts_with(named + ".")
+
   verdict = outcome.verdict()
   home = "Home was {pitch.name(outcome.journey.opening)}"
   direction = if verdict.miss > 0 { "sharp" } else { "flat" }
@@ -87,6 +90,11 @@ pub proof fn the_headline_agrees_with_the_pull(outcome: Outcome) {
 }
 
 pub fn route(journey: Journey) -> Text {
+  claim result.starts_with(
+    pitch.name(journey.opening) + journey.lifts.map(lift => " + {lift}").join("") + " semitone"
+  )
+  claim result.ends_with(" = {pitch.name(journey.final_key())}")
+
   lifts = journey.lifts.map(lift => " + {lift}").join("")
   unit = if journey.climb() == 1 { "semitone" } else { "semitones" }
   "{pitch.name(journey.opening)}{lifts} {unit} = {pitch.name(journey.final_key())}"
