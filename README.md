@@ -13,12 +13,18 @@ A concert has five songs, with one to five lifts. At the end you can copy a link
 
 It's written in Stet, whose pages are experimental. It has only been tried in Chromium, and its sound has been measured but not yet judged by ear.
 
+## Questions for the owner
+
+- **Should the whole amen leave out the answer?** After a climb of three or seven, which is about one song in five, the chord just before the closing one has the home note. The page is already saying "The closing chord leaves your note out." The brief only asks that of the closing chord. Those songs could have another chord there.
+- **Should answers belong to the browser, and not to the tab?** Closing a tab loses its unfinished concert, and a second tab can answer the same songs again, which the history counts twice. Keeping them for the browser would end both, but two people who share one couldn't take the same challenge.
+- **Should a browser with no Web Audio say so?** It plays the game in silence.
+
 ## Choices that the brief left open
 
 - An answer is home if it's less than 50 cents, or half a semitone, from the home note in any octave.
 - The pull is how far the answer lies along the way from the first key to the last, from 0% to 100%. It's read in the octave that's closest to the staircase. If two are as close, it's the lower, unless the answer is named as the last key's note. An answer that's over two semitones beyond either end has no pull, and is left out of the average.
 - A lift is one, two or three semitones. A song climbs eleven at most, since twelve would end on the answer.
-- Only the closing chord has to leave out the home note. Earlier chords may pass through it. Other notes' overtones would bring it back, most of all after a climb of five, so the synthesizer also filters it out of that chord.
+- Only the closing chord has to leave out the home note. Earlier chords may pass through it. Other notes' overtones would bring it back, most of all after a climb of five, so the synthesizer also filters it out of that chord. The chart calls that chord I even when a second or a sixth stands in for the home note, since its true name would give the climb away.
 - A song can be started again before it's answered, but not paused or skipped. If the browser holds up the sound, as when you leave the page and come back, the page waits for it.
 - The plain address opens the tab's own concert, which is the first that it played. Playing a friend's link doesn't change that, but **New concert** does.
 
@@ -28,7 +34,7 @@ It's written in Stet, whose pages are experimental. It has only been tried in Ch
 
 - The final key is the opening key plus the listed steps, and is never the opening key again. The closing chord has that final key in its bass.
 - A song opens with every voice on the note that its answer is judged against.
-- Each chorus is in the key that its step is labeled with. It starts, arrives and ends on that key's chord, each voice has a note of the chord that's named, and the lead sings only that key's note. Each turn is in the coming key. The replay, and a step that's pressed, come to rest in the same keys.
+- Each chorus is in the key that its step is labeled with. It starts, arrives and ends on that key's chord, each voice has a note of the chord that's named, and the lead sings only that key's note. Each turn is in the coming key. The rest of the opening is in the first key, and the amen begins in the last. The replay, and a step that's pressed, come to rest in the same keys.
 - In every chord, the basses stay within E2 to C4, the tenors C3 to G4, the altos G3 to D5 and the sopranos C4 to A5, and no part crosses another. Each key's note, which the lead sings, is within F3 to E♭5. The sliding voice can go an octave beyond that.
 - Neither the choir nor the lead has the home note in the closing chord, in any octave.
 - Given a song's keys, the arranger always finishes.
@@ -46,6 +52,7 @@ These stop at the Speakers port. They don't cover when each note sounds, or the 
 - Every answer is read in the octave that's closest to the staircase. Its pull is its share of the climb to the nearest percent, stays at 0% or 100% for two semitones past either end, and isn't given beyond that. The last key's note has a pull of 100%, and never counts as home.
 - The headline and the pull's sentence agree with that figure. For instance, "You found home." comes with under 50%, and "The last chorus got you." with 50% or more.
 - The sliding voice starts on the last key's note, and can reach home exactly, going either down or up.
+- A result names the opening key as home, and its sum has the opening key, each lift and the final key.
 - The finale's counts and totals are those of its answers.
 
 **Answering once**
@@ -59,7 +66,7 @@ This rule stops at the tab. In another tab or browser the same songs can be answ
 
 - That the page plays the song that it then judges, and judges the note that the slider sang.
 - That the page saves its record of answers and reads it back, and adds each new answer to the history. If Back brings up a page from before its song was answered, it catches up with that record.
-- That drawing a song's keys finishes, that chords are whole, that the tune rises with each lift, and that the notes are in time with the page.
+- That drawing a song's keys finishes, that chords are whole, that chords and notes have their right names, that the tune rises with each lift, and that the notes are in time with the page.
 - The synthesizer, in the built page:
   - test/voices.mjs checks the notes that each singer and organ pipe is given in one song.
   - test/sound.mjs records that song. It checks the opening note, the home chord and the closing chord, that nothing clips, and that the sliding voice is within five cents of where it's put.

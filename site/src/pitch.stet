@@ -47,5 +47,6 @@ pub table name(class: PitchClass) -> Str {
 pub fn hertz(pitch: Pitch) -> F64 { 440.0 * 2.0.pow(F64(pitch - 6900) / F64(octave)) }
 
 expect name(class_of(60)) == "C" and name(class_of(-2)) == "B♭"
+expect List.filled_by(12, class => name(class)).join(" ") == "C D♭ D E♭ E F G♭ G A♭ A B♭ B"
 expect first_from(53, 5) == 53 and first_from(53, 4) == 64
 expect hertz(5700) == 220.0 and hertz(6000).to_fixed(2) == "261.63"
