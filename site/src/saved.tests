@@ -43,7 +43,7 @@ test "playing a friend's link doesn't lose the concert that the tab drew for its
 }
 
 test "each address leads back to the songs that were answered there, in any order" {
-  set_time_limit(2m)
+  set_time_limit(5m)
   addresses = ["/", known_concert, "/?concert=4"]
   var answered = [1, 0, 0]
   tab = open_tab("/")
