@@ -1,7 +1,7 @@
 import test_tabs { css, open_tab, wait }
 import ./concert { Concert }
 import ./helpers { FakeSpeakers, hear_song, known_concert, notes_held, voice }
-import ./pitch
+import ./pitch { Pitch }
 import ./sound/score { Score }
 
 with test_tabs, Speakers = FakeSpeakers {}
@@ -40,6 +40,19 @@ test "nothing sounds until it's asked for, and then it's the song that the addre
   expect Speakers.play.calls.is_empty()
   tab.click("Hear the choir")
   expect Speakers.play.calls.map(call => call.args.score) == [Score.of(Concert(3).song().phrases)]
+}
+
+test "a link plays the five songs of its number, whatever is answered" {
+  set_time_limit(2m)
+  tab = open_tab("/?concert=135")
+  for position in 0..5 {
+    hear_song(tab)
+    song = Concert.resumed(135, List.filled(position, Pitch(6000))).song()
+    expect Speakers.play.calls.last()?.args.score == Score.of(song.phrases)
+    tab.type(voice, "{-100 - 70 * position}")
+    tab.click("This is home")
+    if position < 4 { tab.click("Next song") }
+  }
 }
 
 // This listener knows only what the speakers were given, and when.

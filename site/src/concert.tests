@@ -1,3 +1,9 @@
+import codec
+import sha256
+import ./chart
+import ./song { Phrase, Section, Syllable }
+import ./voicing { Part }
+
 test "a concert has five songs, each with one more lift" {
   expect Concert(12).journeys.map(it => Int(it.lifts.size)) == [1, 2, 3, 4, 5]
 }
@@ -26,4 +32,66 @@ test "each answer stays with its own song, and the concert stops at the last" {
   expect concert.position == 4 and concert.is_on_last_song()
   expect concert.outcomes().map(it => "{it.journey.lifts.size}: {it.answer}")
     == ["1: 6000", "2: 6001", "3: 6002", "4: 6003", "5: 6004"]
+}
+
+// A link holds only a concert's number, so the music below is what people have already shared. If
+// one of these tests fails, their links now play something else: mend the code, and not the test.
+
+fn song_of(number: Number, position: Int) -> Song {
+  Concert.resumed(number, List.filled(position, Pitch(6000))).song()
+}
+
+fn keys_of(journey: Journey) -> Text {
+  pitch.name(journey.opening) + journey.lifts.map(lift => " + {lift}").join("")
+}
+
+fn chords_of(phrase: Phrase) -> Text { phrase.syllables.map(it => it.chord_name).join(" ") }
+
+test "concert 135 keeps its keys" {
+  expect Concert(135).journeys.map(keys_of)
+    == ["G + 3", "C + 2 + 3", "G + 2 + 1 + 1", "G♭ + 1 + 2 + 1 + 3", "E + 1 + 1 + 2 + 2 + 1"]
+}
+
+test "concert 135 keeps its fifth song's chorus and first turn" {
+  song = song_of(135, 4)
+  expect chords_of(song.chorus(0)) == "I I I7 IV iv6 iv6 V7 I IV/1 I"
+  expect chords_of(song.phrases[2]) == "♭VI ♭VI ♭VII ♭VII"
+}
+
+fn fingerprint(lines: [Text]) -> Text { codec.hex(sha256.sha256(lines.join("\n"))[..8]) }
+
+test "every concert keeps its opening keys and lifts" {
+  set_time_limit(2m)
+  keys = List.filled_by(last_number, i => Concert(i + 1).journeys.map(keys_of).join("; "))
+  expect fingerprint(keys) == "b7030a674bf50ad7"
+}
+
+// The parts are spelled out, so that a new field or a new name for one doesn't change the line.
+fn written(syllable: Syllable) -> Text {
+  notes = Part.all.map(part => "{syllable.voicing.note(part)}").join(" ")
+  lead = syllable.lead.map(it => "{it}") else "rests"
+  "{syllable.word} {syllable.chord_name} {(chart.tick * syllable.ticks).ms()} {notes} {lead}"
+}
+
+// This covers a thousand concerts, spread evenly from the first number to the last.
+fn music_of(position: Int, sections: [Section]) -> Text {
+  songs = List.filled_by(1000, i => song_of(1 + i * (last_number - 1) / 999, position))
+  phrases = songs.flat_map(song => song.phrases).filter(phrase => sections.has(phrase.section))
+  fingerprint(phrases.flat_map(phrase => phrase.syllables).map(written))
+}
+
+test "each of a concert's five songs keeps its chords, rhythm and tune" {
+  set_time_limit(2m)
+  (position, shared) = each(
+    (0, "927db33b5192c9a3"),
+    (1, "59390c9f88df15ff"),
+    (2, "8c554941c3f7174b"),
+    (3, "07e400ac345c6675"),
+    (4, "3620592ccea297f3"),
+  )
+  expect music_of(position, [:call, :chorus, :turn]) == shared
+}
+
+test "a song doesn't depend on the answers before it" (number: Number, answers: List<Pitch>) {
+  expect Concert.resumed(number, answers).song() == song_of(number, min(answers.size, 4))
 }
