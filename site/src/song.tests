@@ -37,6 +37,29 @@ test "the closing chord leaves out C where it would have been the fifth or the t
   expect closing_of(song_for(0, [3, 3, 2])) == "E♭ A♭ B♭"
 }
 
+fn amen_of(number: concert.Number, position: Int) -> List<Syllable> {
+  song = Concert.resumed(number, List.filled(position, Pitch(6000))).song()
+  song.phrases[song.phrases.size - 1].syllables
+}
+
+test "concert 16's first song, C + 3, has no C in its amen, and ends on E♭" {
+  amen = amen_of(16, 0)
+  expect amen.all(sung => not names(sung).split(' ').list().has("C"))
+  expect names(amen[1]) == "E♭ G B♭" and pitch.name(amen[1].voicing.bass % 12) == "E♭"
+}
+
+test "concert 135's fifth song, E + 7, has no E in its amen, and ends on B" {
+  amen = amen_of(135, 4)
+  expect amen.all(sung => not names(sung).split(' ').list().has("E"))
+  expect names(amen[1]) == "E♭ G♭ B" and pitch.name(amen[1].voicing.bass % 12) == "B"
+}
+
+test "concert 93's third song, A♭ + 5, mutes A♭ all through its amen, and ends on D♭" {
+  amen = amen_of(93, 2)
+  expect amen.map(sung => sung.muted) == [some(8), some(8)]
+  expect names(amen[1]) == "D♭ F B♭"
+}
+
 test "each turn leans into the key above, and the tune rises with it" (seed: u32) {
   var rng = random.new(seed)
   song = arrange(Journey.random(edit rng, 2), edit rng)
