@@ -1,5 +1,5 @@
 #!/usr/bin/env node
-// Records the closing chord after every climb from every key, which takes a few minutes:
+// Records the amen after every climb from every key, which takes a few minutes:
 //     stet build && SITE=site/tmp/site slow/every_closing.mjs
 import { checkEndings, endings } from "../test/endings.mjs"
 

@@ -1,7 +1,8 @@
 #!/usr/bin/env node
-// The answer can't be heard in the closing chord. This tries every climb from C, and the two climbs
-// that need a stand-in from A and Bb too. slow/every_closing.mjs tries them all.
+// The answer can't be heard in the amen. This tries every climb from C, the closing chord's two
+// stand-ins from A and Bb too, and two songs that once gave home away. slow/every_closing.mjs tries
+// every climb from every key.
 import { checkEndings, endings } from "./endings.mjs"
 
-await checkEndings(endings.filter(({ climb, home }) =>
-  home === 0 || ([5, 8].includes(climb) && [9, 10].includes(home))))
+await checkEndings(endings.filter(({ climb, concert, home }) =>
+  home === 0 || ([5, 8].includes(climb) && [9, 10].includes(home)) || [93, 135].includes(concert)))

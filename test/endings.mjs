@@ -1,4 +1,4 @@
-// Records closing chords from the built page, and checks which notes can be heard in them.
+// Records amens from the built page, and checks which notes can be heard in them.
 import assert from "node:assert/strict"
 import { names, notesHeard, rate, shares, withBrowser } from "./recording.mjs"
 
@@ -20,9 +20,13 @@ const climbs = [
 export const endings = climbs.flatMap(({ climb, lifts, concerts }) =>
   concerts.map((concert, home) => ({ climb, lifts, concert, home })))
 
-// These are in seconds. The closing chord comes in at 1.53, and is measured early and late.
+// These are in seconds. The recording begins in the last chorus, whose echo carries into the amen.
+const runUp = 1.5
 const amenLength = 4.59
-const moments = [1.6, 2.9]
+
+// The closing chord comes in at 1.53. Each chord is measured early and late, for a second.
+const firstMoments = [0, 0.5]
+const closingMoments = [1.6, 2.9]
 
 // In semitones above the last key. Home would be its fifth after a climb of 5, and its third after 8.
 const chordAfter = climb => ({ 5: [0, 4, 9], 8: [0, 2, 7] })[climb] ?? [0, 4, 7]
@@ -53,26 +57,35 @@ function recordAmen(runInTab, { concert, lifts }) {
     address: `/?concert=${concert}`,
     bookmark: { number: concert, answers: Array(lifts - 1).fill(6000) },
     script: recordFrom,
-    args: [12.44 + 8.16 * lifts, amenLength, rate],
+    args: [12.44 + 8.16 * lifts - runUp, runUp + amenLength, rate],
   })
 }
 
 // Returns the largest share of the power that the home note had.
 function check(samples, { climb, lifts, concert, home }) {
   const song = `song ${lifts} of concert ${concert}, ${names[home]} + ${climb}`
-  const written = chordAfter(climb).map(tone => names[(home + climb + tone) % 12])
   const peak = samples.reduce((most, sample) => Math.max(most, Math.abs(sample)), 0)
   assert.ok(peak > 0.2 && peak < 1, `${song}: peaks at ${peak}`)
 
-  return Math.max(...moments.map(from => {
+  function checkChord(moment, tones) {
+    const from = runUp + moment, where = `${song}, at ${moment} s`
+
     // This goes up to C7, to take in the sopranos and everyone's strongest overtones.
     const heard = shares(samples, from, 96)
-    const loudest = [...names.keys()].sort((a, b) => heard[b] - heard[a]).slice(0, 3)
-    assert.deepEqual(loudest.map(note => names[note]).sort(), written.toSorted(), song)
-    assert.ok(heard[home] < 1 / 50, `${song}: home has ${heard[home]} of the power`)
-    assert.ok(!notesHeard(samples, from).split(" ").includes(names[home]), `${song}: home is heard`)
+    assert.ok(heard[home] < 1 / 50, `${where}: home has ${heard[home]} of the power`)
+    assert.ok(!notesHeard(samples, from).split(" ").includes(names[home]), `${where}: home is heard`)
+    if (tones) {
+      const written = tones.map(tone => names[(home + climb + tone) % 12])
+      const loudest = [...names.keys()].sort((a, b) => heard[b] - heard[a]).slice(0, tones.length)
+      assert.deepEqual(loudest.map(note => names[note]).sort(), written.sort(), where)
+    }
     return heard[home]
-  }))
+  }
+
+  return Math.max(
+    ...firstMoments.map(moment => checkChord(moment)),
+    ...closingMoments.map(moment => checkChord(moment, chordAfter(climb))),
+  )
 }
 
 export async function checkEndings(chosen) {

@@ -42,6 +42,11 @@ spec fn closes(phrase: Phrase, journey: Journey) -> Bool {
     and last.muted == journey.opening
 }
 
+// Nobody sings the answer anywhere in the phrase, and its overtones are muted throughout.
+spec fn hides_home(phrase: Phrase, journey: Journey) -> Bool {
+  phrase.syllables.all(sung => not sung.sounds(journey.opening) and sung.muted == journey.opening)
+}
+
 // Whichever voice the listener follows, its first note would be a perfect answer.
 pub spec fn opens(phrase: Phrase, journey: Journey) -> Bool {
   first = phrase.syllables.first() else return false
@@ -98,6 +103,7 @@ pub type Song { pub readonly journey: Journey, pub readonly phrases: List<Phrase
   claim every step in 1..=@journey.lifts.size { turns_into(@phrases[2 * step], @journey, step) }
   claim @phrases.last() is some(phrase) and closes(phrase, @journey)
   claim stays_on_top(@phrases[@phrases.size - 1], @journey)
+  claim hides_home(@phrases[@phrases.size - 1], @journey)
 
 pub fn arrange(journey: Journey, edit rng: Rng) -> Song {
   claim result.journey == journey
@@ -152,6 +158,7 @@ fn call(journey: Journey) -> Phrase {
 
 fn amen(journey: Journey, before: Voicing?) -> Phrase {
   claim closes(result, journey) and stays_on_top(result, journey)
+  claim hides_home(result, journey)
 
   step = journey.lifts.size
   approach = voice(chart.before_closing, journey, step, before)
