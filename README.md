@@ -15,7 +15,6 @@ It's written in Stet, whose pages are experimental. It has only been tried in Ch
 
 ## Questions for the owner
 
-- **Should the whole amen leave out the answer?** After a climb of three or seven, which is about one song in five, the chord just before the closing one has the home note. The page is already saying "The closing chord leaves your note out." The brief only asks that of the closing chord. Those songs could have another chord there.
 - **Should answers belong to the browser, and not to the tab?** Closing a tab loses its unfinished concert, and a second tab can answer the same songs again, which the history counts twice. Keeping them for the browser would end both, but two people who share one couldn't take the same challenge.
 - **Should a browser with no Web Audio say so?** It plays the game in silence.
 
@@ -24,7 +23,8 @@ It's written in Stet, whose pages are experimental. It has only been tried in Ch
 - An answer is home if it's less than 50 cents, or half a semitone, from the home note in any octave.
 - The pull is how far the answer lies along the way from the first key to the last, from 0% to 100%. It's read in the octave that's closest to the staircase. If two are as close, it's the lower, unless the answer is named as the last key's note. An answer that's over two semitones beyond either end has no pull, and is left out of the average.
 - A lift is one, two or three semitones. A song climbs eleven at most, since twelve would end on the answer.
-- Only the closing chord has to leave out the home note. Earlier chords may pass through it. Other notes' overtones would bring it back, most of all after a climb of five, so the synthesizer also filters it out of that chord. The chart calls that chord I even when a second or a sixth stands in for the home note, since its true name would give the climb away.
+- Both chords of the amen leave out the home note. Choruses and turns may pass through it. The amen goes from IV to I, or from ♭VI after a climb of three or seven, when IV would have the home note. In the closing chord, a second or a sixth stands in for it. Other notes' overtones would bring it back, so the synthesizer also filters it out of the whole amen.
+- The chart shows every amen as ? and I, since its chords' true names would give the climb away.
 - A song can be started again before it's answered, but not paused or skipped. If the browser holds up the sound, as when you leave the page and come back, the page waits for it.
 - The plain address opens the tab's own concert, which is the first that it played. Playing a friend's link doesn't change that, but **New concert** does.
 
@@ -36,7 +36,7 @@ It's written in Stet, whose pages are experimental. It has only been tried in Ch
 - A song opens with every voice on the note that its answer is judged against.
 - Each chorus is in the key that its step is labeled with. It starts, arrives and ends on that key's chord, each voice has a note of the chord that's named, and the lead sings only that key's note. Each turn is in the coming key. The rest of the opening is in the first key, and the amen begins in the last. The replay, and a step that's pressed, come to rest in the same keys.
 - In every chord, the basses stay within E2 to C4, the tenors C3 to G4, the altos G3 to D5 and the sopranos C4 to A5, and no part crosses another. Each key's note, which the lead sings, is within F3 to E♭5. The sliding voice can go an octave beyond that.
-- Neither the choir nor the lead has the home note in the closing chord, in any octave.
+- Neither the choir nor the lead has the home note in either chord of the amen, in any octave. The amen's words, vowels, lengths and chord names are the same after every climb.
 - Given a song's keys, the arranger always finishes.
 
 **What the speakers are given**
@@ -71,7 +71,7 @@ This rule stops at the tab. In another tab or browser the same songs can be answ
   - test/voices.mjs checks the notes that each singer and organ pipe is given in one song.
   - test/sound.mjs records that song. It checks the opening note, the home chord and the closing chord, that nothing clips, and that the sliding voice is within five cents of where it's put.
   - test/stalled.mjs checks that the page waits while the sound is held up.
-  - test/closing.mjs records a closing chord after each of the eleven climbs. The three loudest notes have to be the written ones, and the home note has to have under 2% of the power from E2 to C7. slow/every_closing.mjs does that from all twelve keys, and is run by hand. The most that it has found is 0.6%.
+  - test/closing.mjs records an amen after each of the eleven climbs, with the organ and the last chorus's echo. In each chord, the home note has to have under 2% of the power from E2 to C7. The first chord's notes all have to be heard, and the closing chord's have to be the three loudest. slow/every_closing.mjs does that from all twelve keys, and is run by hand. The most that it has found is 0.7%.
 - What the page shows and does: the staircase's shape, the other words, the averages, the history, the slider and interrupted gestures.
 
 Saved answers, and the number in a link, are checked for range each time that they're read.

@@ -28,8 +28,10 @@ const amenLength = 4.59
 const firstMoments = [0, 0.5]
 const closingMoments = [1.6, 2.9]
 
-// In semitones above the last key. Home would be its fifth after a climb of 5, and its third after 8.
-const chordAfter = climb => ({ 5: [0, 4, 9], 8: [0, 2, 7] })[climb] ?? [0, 4, 7]
+// These are in semitones above the last key. Home would be IV's third after a climb of 3 and its
+// root after 7, and the closing chord's fifth after 5 and its third after 8.
+const firstChordAfter = climb => [3, 7].includes(climb) ? [8, 0, 3] : [5, 9, 0]
+const closingChordAfter = climb => ({ 5: [0, 4, 9], 8: [0, 2, 7] })[climb] ?? [0, 4, 7]
 
 // This runs in the page. The audio clock is set back, so that the first `skipped` seconds of the
 // song are over as the recording begins.
@@ -67,25 +69,32 @@ function check(samples, { climb, lifts, concert, home }) {
   const peak = samples.reduce((most, sample) => Math.max(most, Math.abs(sample)), 0)
   assert.ok(peak > 0.2 && peak < 1, `${song}: peaks at ${peak}`)
 
-  function checkChord(moment, tones) {
+  function listen(moment) {
     const from = runUp + moment, where = `${song}, at ${moment} s`
 
     // This goes up to C7, to take in the sopranos and everyone's strongest overtones.
     const heard = shares(samples, from, 96)
     assert.ok(heard[home] < 1 / 50, `${where}: home has ${heard[home]} of the power`)
     assert.ok(!notesHeard(samples, from).split(" ").includes(names[home]), `${where}: home is heard`)
-    if (tones) {
-      const written = tones.map(tone => names[(home + climb + tone) % 12])
-      const loudest = [...names.keys()].sort((a, b) => heard[b] - heard[a]).slice(0, tones.length)
-      assert.deepEqual(loudest.map(note => names[note]).sort(), written.sort(), where)
-    }
-    return heard[home]
+    return heard
   }
 
-  return Math.max(
-    ...firstMoments.map(moment => checkChord(moment)),
-    ...closingMoments.map(moment => checkChord(moment, chordAfter(climb))),
-  )
+  const [first, closing] = [firstMoments.map(listen), closingMoments.map(listen)]
+  const inLastKey = tones => tones.map(tone => (home + climb + tone) % 12)
+
+  // On "ah" an overtone can be louder than the chord's third, so its notes only have to be there.
+  for (const heard of first) {
+    for (const note of inLastKey(firstChordAfter(climb))) {
+      assert.ok(heard[note] > 1 / 25, `${song}: ${names[note]} is missing from the first chord`)
+    }
+  }
+
+  const written = inLastKey(closingChordAfter(climb)).map(note => names[note])
+  for (const heard of closing) {
+    const loudest = [...names.keys()].sort((a, b) => heard[b] - heard[a]).slice(0, 3)
+    assert.deepEqual(loudest.map(note => names[note]).sort(), written.toSorted(), song)
+  }
+  return Math.max(...[...first, ...closing].map(heard => heard[home]))
 }
 
 export async function checkEndings(chosen) {

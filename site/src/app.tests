@@ -95,6 +95,22 @@ test "the chart follows the chords that are being sung" {
   expect tab.texts(css(".now")) == ["IV/1"] and tab.texts(css(".sung")) == ["Home…", "this", "is"]
 }
 
+// These songs climb three, seven and one.
+test "the amen reads the same whatever the climb" {
+  (number, answers, lifts) = each((16, "", 1), (135, "6000,6000,6000,6000", 5), (40, "", 1))
+  tab = open_tab("/?concert={number}")
+  tab.store(:session, "bookmark", "\{\"number\":{number},\"answers\":[{answers}]}")
+  tab.reload()
+  tab.click("Hear the choir")
+  wait(12s + 8160ms * lifts)
+  for sung in ["?", "I"] {
+    wait(1500ms)
+    expect tab.texts(css("h2")) == ["Still got it?"]
+    expect tab.texts(css(".advice")) == ["The amen leaves your note out."]
+    expect tab.texts(css(".changes li")) == ["?", "I"] and tab.texts(css(".now")) == [sung]
+  }
+}
+
 test "a double click moves on by just one screen, and every screen fits a small phone" {
   set_time_limit(3m)
   tab = open_tab(known_concert)

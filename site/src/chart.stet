@@ -122,11 +122,9 @@ pub const welcome: List<Cue> = [
   Cue { word: "home", vowel: :oh, numeral: :one, ticks: 12, has_lead: true },
 ]
 
-pub const before_closing = Cue {
-  word: "A",
-  vowel: :ah,
-  numeral: :four,
-  ticks: 9,
-  rise: 2,
-  has_lead: true,
+// An amen goes from IV to I. But the first key's note is IV's third after a climb of three, and its
+// root after seven, so those go from ♭VI, which also has the note that the lead is holding.
+pub fn before_closing(climb: Int) -> Cue {
+  numeral: Numeral = if climb is 3 | 7 { :flat_six } else { :four }
+  Cue { word: "A", vowel: :ah, numeral, ticks: 9, rise: 2, has_lead: true }
 }

@@ -15,7 +15,7 @@ test "a chorus starts on its key's chord, and comes back to it from a dominant" 
 
 test "the lead only holds the home note over chords that have it" (seed: u32) {
   var rng = random.new(seed)
-  for cue in chorus(edit rng) + welcome + [before_closing] {
+  for cue in chorus(edit rng) + welcome + List.filled_by(11, i => before_closing(i + 1)) {
     if cue.has_lead { expect cue.numeral.in_key(0).has(0) }
   }
 }

@@ -88,11 +88,23 @@ spec fn stays_home(phrase: Phrase, journey: Journey) -> Bool {
     and every i in 1..phrase.syllables.size { phrase.syllables[i].is_in_key(journey, 0) }
 }
 
-// Between its last chorus and its closing chord, a song stays in its last key.
+// The amen begins on a chord of the last key, other than that key's own, under the lead's last
+// note.
 spec fn stays_on_top(phrase: Phrase, journey: Journey) -> Bool {
-  top = journey.lifts.size
-  phrase.step == top
-    and every i in 0..phrase.syllables.size - 1 { phrase.syllables[i].is_in_key(journey, top) }
+  [approach, _] = phrase.syllables else return false
+  phrase.step == journey.lifts.size
+    and approach.lead == 100 * journey.final_tonic()
+    and any numeral: Numeral {
+      numeral.bass != 0 and approach.voicing.is_numeral(numeral, journey.final_key())
+    }
+}
+
+// All that the page takes from an amen's syllables is the same after every climb.
+spec fn hides_climb(phrase: Phrase) -> Bool {
+  [first, last] = phrase.syllables else return false
+  phrase.section == :amen
+    and (first.word == "A" and first.vowel == :ah and first.ticks == 9 and first.chord_name == "?")
+    and (last.word == "men" and last.vowel == :eh and last.ticks == 18 and last.chord_name == "I")
 }
 
 // A song is a call, a chorus on each step with a turn between them, and an amen.
@@ -104,6 +116,7 @@ pub type Song { pub readonly journey: Journey, pub readonly phrases: List<Phrase
   claim @phrases.last() is some(phrase) and closes(phrase, @journey)
   claim stays_on_top(@phrases[@phrases.size - 1], @journey)
   claim hides_home(@phrases[@phrases.size - 1], @journey)
+  claim hides_climb(@phrases[@phrases.size - 1])
 
 pub fn arrange(journey: Journey, edit rng: Rng) -> Song {
   claim result.journey == journey
@@ -156,12 +169,14 @@ fn call(journey: Journey) -> Phrase {
   Phrase { section: :call, step: 0, syllables }
 }
 
+// Both chords depend on the climb, so their true names would give it away.
 fn amen(journey: Journey, before: Voicing?) -> Phrase {
   claim closes(result, journey) and stays_on_top(result, journey)
-  claim hides_home(result, journey)
+  claim hides_home(result, journey) and hides_climb(result)
 
   step = journey.lifts.size
-  approach = voice(chart.before_closing, journey, step, before)
+  voiced = voice(chart.before_closing(journey.climb()), journey, step, before)
+  approach = Syllable { ..voiced, chord_name: "?", muted: journey.opening }
   closing_chord = chord.closing(journey.final_key(), journey.opening)
   closing = Syllable {
     word: "men",

@@ -60,6 +60,24 @@ test "concert 93's third song, A♭ + 5, mutes A♭ all through its amen, and en
   expect names(amen[1]) == "D♭ F B♭"
 }
 
+test "after every climb from every key, the amen is two full chords without the home note" {
+  (opening, climb) = (each(0..12), each(1..12))
+  lifts = List.filled_by(climb.ceil_div(3), i => journey.Lift(min(3, climb - 3 * i)))
+  song = song_for(opening, lifts)
+  chords = song.phrases[song.phrases.size - 1].syllables.map(names)
+  expect chords.size == 2 and chords[0] != chords[1]
+  for sung in chords {
+    notes = sung.split(' ').list()
+    expect notes.size == 3 and not notes.has(pitch.name(opening))
+  }
+}
+
+test "the amen begins on IV, unless that has the home note" {
+  expect names(amen_of(40, 0)[0]) == "D♭ G♭ B♭"  // This is IV of D♭.
+  expect names(amen_of(16, 0)[0]) == "E♭ G♭ B"   // This is ♭VI of E♭.
+  expect names(amen_of(34, 4)[0]) == "E♭ G B♭"   // This is ♭VI of G.
+}
+
 test "each turn leans into the key above, and the tune rises with it" (seed: u32) {
   var rng = random.new(seed)
   song = arrange(Journey.random(edit rng, 2), edit rng)

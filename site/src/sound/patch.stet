@@ -11,6 +11,7 @@ pub type Patch {
   room: GainNode,
   // The last node on the way from `output` to `room`.
   outlet: AudioNode,
+  muted: List<PitchClass> = [],
 }
 
 pub fn Patch.new(church: Church) -> Patch {
@@ -49,6 +50,9 @@ const highest_overtone = 107
 // Filters out a note in each octave, from `at` on. Otherwise a bass's F can ring with a C that's as
 // loud as a sung one. Each cut is about a semitone wide, which spares the notes beside it.
 pub fn Patch.mute(edit self, class: PitchClass, at: F64) {
+  // A second set of filters would cut into the notes beside it.
+  if @muted.has(class) { return }
+  @muted.push(class)
   for note in pitch.first_from(lowest_overtone, class)..highest_overtone by 12 {
     filter =
       BiquadFilterNode(@context, type: :peaking, frequency: pitch.hertz(note * semitone), q: 140)

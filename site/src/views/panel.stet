@@ -58,7 +58,7 @@ view Listening() {
     :turn => ("Going up…", "These chords are leaning toward somewhere new.")
     :chorus =>
       ("Lift {phrase.step} of {game.journey.lifts.size}", "It feels like home here too. It isn’t.")
-    :amen => ("Still got it?", "The closing chord leaves your note out.")
+    :amen => ("Still got it?", "The amen leaves your note out.")
     :replay => return
   }
 
