@@ -58,16 +58,22 @@ pub spec fn Score.sings(self, phrases: [Phrase]) -> Bool {
   are_sung(@entries, syllables_of(phrases))
 }
 
-// Everyone starts on the answer, and the last chord stands on the final key without it.
+spec fn Entry.leaves_out(self, class: PitchClass) -> Bool {
+  @parts.all(sung => sung % 1200 != 100 * class)
+    and (@lead is some(lead) and lead % 1200 != 100 * class)
+    and @muted == class
+}
+
+// Everyone starts on the answer. The last two chords leave it out, and end on the final key.
 pub spec fn Score.asks_for(self, journey: Journey) -> Bool {
-  first = @entries.first() else return false
-  last = @entries.last() else return false
+  if @entries.size < 2 { return false }
+  (first, last) = (@entries[0], @entries[@entries.size - 1])
   first.lead == 100 * journey.home()
     and first.parts.all(sung => sung % 1200 == 100 * journey.opening)
     and last.lead == 100 * journey.final_tonic()
     and last.parts[0] % 1200 == 100 * journey.final_key()
-    and last.parts.all(sung => sung % 1200 != 100 * journey.opening)
-    and last.muted == journey.opening
+    and @entries[@entries.size - 2].leaves_out(journey.opening)
+    and last.leaves_out(journey.opening)
 }
 
 pub proof fn a_song_asks_for_its_home_note(score: Score, song: Song) {
