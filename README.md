@@ -65,6 +65,7 @@ This rule stops at the tab. In another tab or browser the same songs can be answ
 ## What's only tested
 
 - That the page plays the song that it then judges, and judges the note that the slider sang.
+- That a concert's number keeps its songs. site/src/concert.tests pins the keys and lifts of all 99,999 concerts, and every note of all five songs in a thousand of them.
 - That the page saves its record of answers and reads it back, and adds each new answer to the history. If Back brings up a page from before its song was answered, it catches up with that record.
 - That drawing a song's keys finishes, that chords are whole, that chords and notes have their right names, that the tune rises with each lift, and that the notes are in time with the page.
 - The synthesizer, in the built page:

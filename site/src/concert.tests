@@ -1,7 +1,7 @@
 import codec
 import sha256
 import ./chart
-import ./song { Phrase, Section, Syllable }
+import ./song { Phrase, Syllable }
 import ./voicing { Part }
 
 test "a concert has five songs, each with one more lift" {
@@ -73,23 +73,24 @@ fn written(syllable: Syllable) -> Text {
   "{syllable.word} {syllable.chord_name} {(chart.tick * syllable.ticks).ms()} {notes} {lead}"
 }
 
-// This covers a thousand concerts, spread evenly from the first number to the last.
-fn music_of(position: Int, sections: [Section]) -> Text {
-  songs = List.filled_by(1000, i => song_of(1 + i * (last_number - 1) / 999, position))
-  phrases = songs.flat_map(song => song.phrases).filter(phrase => sections.has(phrase.section))
+fn music_of(phrases: [Phrase]) -> Text {
   fingerprint(phrases.flat_map(phrase => phrase.syllables).map(written))
 }
 
+// This covers a thousand concerts, spread evenly from the first number to the last.
 test "each of a concert's five songs keeps its chords, rhythm and tune" {
   set_time_limit(2m)
-  (position, shared) = each(
-    (0, "927db33b5192c9a3"),
-    (1, "59390c9f88df15ff"),
-    (2, "8c554941c3f7174b"),
-    (3, "07e400ac345c6675"),
-    (4, "3620592ccea297f3"),
+  (position, until_amen, amen) = each(
+    (0, "927db33b5192c9a3", "3beb0d8b8bae205f"),
+    (1, "59390c9f88df15ff", "e762ef60efd31f44"),
+    (2, "8c554941c3f7174b", "bde2cc3868275e9b"),
+    (3, "07e400ac345c6675", "a83c1e315ea3b748"),
+    (4, "3620592ccea297f3", "d30bc1fd978be450"),
   )
-  expect music_of(position, [:call, :chorus, :turn]) == shared
+  songs = List.filled_by(1000, i => song_of(1 + i * (last_number - 1) / 999, position))
+  phrases = songs.flat_map(song => song.phrases)
+  expect music_of(phrases.filter(phrase => phrase.section != :amen)) == until_amen
+  expect music_of(phrases.filter(phrase => phrase.section == :amen)) == amen
 }
 
 test "a song doesn't depend on the answers before it" (number: Number, answers: List<Pitch>) {
