@@ -1,0 +1,56 @@
+#!/usr/bin/env node
+// The built page says so when the browser can't play its sound, and tries again at the next press.
+import assert from "node:assert/strict"
+import { rate, withBrowser } from "./recording.mjs"
+
+// This runs in the page. The first press meets `trouble`, and the second a context that works.
+async function pressTwice(trouble, rate) {
+  const text = selector => [...document.querySelectorAll(selector)].map(it => it.textContent).join("")
+  const look = () => ({
+    heading: text("h2"),
+    announced: text(".panel [role=status]"),
+    hasError: document.body.textContent.includes("Something went wrong"),
+    history: localStorage.getItem("history"),
+  })
+  async function press() {
+    const button = await find(".primary")
+    button.click()
+    await pause(1000)
+    return look()
+  }
+
+  const troubles = {
+    missing() { delete window.AudioContext },
+    unopened() {
+      window.AudioContext = function () { throw new DOMException("No", "NotSupportedError") }
+    },
+  }
+
+  troubles[trouble]()
+  const refused = await press()
+
+  const context = new OfflineAudioContext(1, 26 * rate, rate)
+  context.resume = async () => {}
+  window.AudioContext = function () { return context }
+  if (refused.heading !== "Can you hold on to one note?") return [refused]
+  const allowed = await press()
+  const sound = await context.startRendering()
+  await find("input[type=range]")
+  const opening = sound.getChannelData(0).slice(rate, 2 * rate)
+  return [refused, allowed, look(), opening.some(sample => sample > 0.1)]
+}
+
+const message =
+  "This browser can't play the choir's sound. Try again, or open this page in another browser."
+const screen = (heading, announced = "") => ({ heading, announced, hasError: false, history: null })
+
+await withBrowser(async runInTab => {
+  for (const trouble of ["missing", "unopened"]) {
+    const args = [JSON.stringify(trouble), rate]
+    const [refused, allowed, ended, wasSung] =
+      await runInTab({ address: "/?concert=16", script: pressTwice, args })
+    assert.deepEqual({ trouble, ...refused }, { trouble, ...screen("Can you hold on to one note?", message) })
+    assert.deepEqual([allowed, ended], [screen("This is home."), screen("Where was home?")], trouble)
+    assert.ok(wasSung, `${trouble}: the second press should be heard`)
+  }
+})
