@@ -24,6 +24,15 @@ async function pressTwice(trouble, rate) {
     unopened() {
       window.AudioContext = function () { throw new DOMException("No", "NotSupportedError") }
     },
+    unstarted() {
+      AudioContext.prototype.resume = () =>
+        pause(100).then(() => { throw new DOMException("No", "NotAllowedError") })
+    },
+    closed() {
+      const context = new AudioContext()
+      context.close()
+      window.AudioContext = function () { return context }
+    },
   }
 
   troubles[trouble]()
@@ -45,7 +54,7 @@ const message =
 const screen = (heading, announced = "") => ({ heading, announced, hasError: false, history: null })
 
 await withBrowser(async runInTab => {
-  for (const trouble of ["missing", "unopened"]) {
+  for (const trouble of ["missing", "unopened", "unstarted", "closed"]) {
     const args = [JSON.stringify(trouble), rate]
     const [refused, allowed, ended, wasSung] =
       await runInTab({ address: "/?concert=16", script: pressTwice, args })

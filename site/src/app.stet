@@ -16,6 +16,9 @@ with Speakers = WebAudio {}
 claim never uses Speakers.play except [performance.perform]
 claim never uses Speakers.hold except [soloist.sing]
 
+// Home is only asked for after a song that was sung to its end.
+claim before game.ask_for_home() { performance.perform_song returned _ }
+
 // A concert is only ever opened with the answers that this tab has saved for it.
 claim never uses Concert.new except [saved.resume]
 

@@ -53,6 +53,10 @@ pub action listen() {
 
   @phase = :listening
   await performance.perform_song(@current.song())
+  ask_for_home()
+}
+
+fn ask_for_home() {
   @slid = 0
   @has_heard_voice = false
   @phase = :searching

@@ -19,6 +19,9 @@ pub fn perform_song(song: Song) {
     played.sings(song.phrases) and played.asks_for(song.journey)
   }
 
+  // A song only counts as sung on the speakers' own word.
+  claim if succeeds { last Speakers.progress returned some(_) }
+
   await perform(song.phrases)
 }
 
@@ -48,6 +51,8 @@ pub fn perform(phrases: List<Phrase>) {
 // Waits until this much of the score has been played. The sound can start late or be suspended, so
 // the page's own clock only stands in where there's no sound at all.
 fn reach(due: Duration, began: MonotonicTime) {
+  claim if succeeds { last Speakers.progress returned some(heard) and heard >= due }
+
   loop {
     played = Speakers.progress() else (Clock.monotonic() - began)
     if played >= due { return }
