@@ -16,7 +16,6 @@ It's written in Stet, whose pages are experimental. It has only been tried in Ch
 ## Questions for the owner
 
 - **Should answers belong to the browser, and not to the tab?** Closing a tab loses its unfinished concert, and a second tab can answer the same songs again, which the history counts twice. Keeping them for the browser would end both, but two people who share one couldn't take the same challenge.
-- **Should a browser with no Web Audio say so?** It plays the game in silence.
 
 ## Choices that the brief left open
 
@@ -26,6 +25,7 @@ It's written in Stet, whose pages are experimental. It has only been tried in Ch
 - Both chords of the amen leave out the home note. Choruses and turns may pass through it. The amen goes from IV to I, or from ♭VI after a climb of three or seven, when IV would have the home note. In the closing chord, a second or a sixth stands in for it. Other notes' overtones would bring it back, so the synthesizer also filters it out of the whole amen.
 - The chart shows every amen as ? and I, since its chords' true names would give the climb away.
 - A song can be started again before it's answered, but not paused or skipped. If the browser holds up the sound, as when you leave the page and come back, the page waits for it.
+- If the browser has no Web Audio, or refuses to open or start it, the page says so on the song's first screen, and asks for no answer. Each press tries again.
 - The plain address opens the tab's own concert, which is the first that it played. Playing a friend's link doesn't change that, but **New concert** does.
 
 ## What's proved
@@ -42,6 +42,7 @@ It's written in Stet, whose pages are experimental. It has only been tried in Ch
 **What the speakers are given**
 
 - Every score that the page plays has exactly the notes that were written, for the same voices and in the same order. So the ranges, the opening note and the closing chord hold for the score too.
+- The page only asks for home after a song whose speakers report that they've played it. Whether the browser really did is only tested.
 - The sliding voice asks the speakers for the very pitch that it's given.
 
 These stop at the Speakers port. They don't cover when each note sounds, or the sound that Web Audio makes of it.
@@ -71,6 +72,7 @@ This rule stops at the tab. In another tab or browser the same songs can be answ
 - The synthesizer, in the built page:
   - test/voices.mjs checks the notes that each singer and organ pipe is given in one song.
   - test/sound.mjs records that song. It checks the opening note, the home chord and the closing chord, that nothing clips, and that the sliding voice is within five cents of where it's put.
+  - test/silent.mjs checks that the page says when Web Audio is missing, refused or closed, and that the next press plays the song.
   - test/stalled.mjs checks that the page waits while the sound is held up.
   - test/closing.mjs records an amen after each of the eleven climbs, with the organ and the last chorus's echo. In each chord, the home note has to have under 2% of the power from E2 to C7. The first chord's notes all have to be heard, and the closing chord's have to be the three loudest. slow/every_closing.mjs does that from all twelve keys, and is run by hand. The most that it has found is 0.7%.
 - What the page shows and does: the staircase's shape, the other words, the averages, the history, the slider and interrupted gestures.

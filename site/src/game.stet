@@ -1,7 +1,7 @@
 // The concert that's being played, and how far the listener has got.
 import router
 import ./concert { Concert, Number }
-import ./performance
+import ./performance { NoSound }
 import ./pitch { Pitch }
 import ./replay
 import ./saved
@@ -17,6 +17,9 @@ pub var slid: Slide = 0
 
 // Nobody should answer with a note that they haven't heard.
 pub var has_heard_voice = false
+
+// How many presses in a row the browser couldn't play the song for.
+pub var silent_tries = 0
 
 pub live journey = @current.journey()
 
@@ -52,7 +55,13 @@ pub action listen() {
   restart if running
 
   @phase = :listening
-  await performance.perform_song(@current.song())
+  await performance.perform_song(@current.song()) catch NoSound(_) {
+    performance.stop(0)
+    @silent_tries += 1
+    @phase = :waiting
+    return
+  }
+
   ask_for_home()
 }
 
@@ -68,6 +77,7 @@ fn stop_singing(on_step: Int) {
   sing_again.stop()
   soloist.stop()
   performance.stop(on_step)
+  @silent_tries = 0
 }
 
 // A song can't be paused, since the point is to carry its first note through all of it.
@@ -106,7 +116,7 @@ action sing_again(phrases: List<Phrase>) {
   restart if running
 
   soloist.stop()
-  await performance.perform(phrases)
+  await performance.perform(phrases) catch NoSound(_) { performance.stop(performance.step) }
 }
 
 pub fn replay_journey() { sing_again(replay.journey(@current.song())) }

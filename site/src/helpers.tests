@@ -7,7 +7,7 @@ pub data FakeSpeakers {}
 
 pub FakeSpeakers is Speakers {
   fn play(self, _score: Score) {}
-  fn progress(self) -> Duration? { none }
+  fn progress(self, elapsed: Duration) -> Duration? { elapsed }
   fn hold(self, _pitch: Pitch) {}
   fn hush(self) {}
 }

@@ -5,6 +5,10 @@ import ./sound/score { Score }
 import ./sound/speakers { Speakers }
 
 const shortest_wait = 20ms
+const longest_wait = 250ms
+
+// The browser couldn't play the sound.
+pub data NoSound {}
 
 pub var phrase: Phrase? = none
 pub var syllable_index = 0
@@ -25,14 +29,13 @@ pub fn perform_song(song: Song) {
   await perform(song.phrases)
 }
 
-// Sings the phrases, and returns when they're over.
+// Sings the phrases, and returns when they're over. After a failure, the caller has to `stop`.
 pub fn perform(phrases: List<Phrase>) {
   claim before Speakers.play(played) { played.sings(phrases) }
   claim Speakers.play.calls.size == 1
 
   Speakers.play(Score.of(phrases))
 
-  // Each wait is measured from the start, so that late timers don't add up.
   began = Clock.monotonic()
   var due = score.lead_in
   for current in phrases {
@@ -49,14 +52,14 @@ pub fn perform(phrases: List<Phrase>) {
 }
 
 // Waits until this much of the score has been played. The sound can start late or be suspended, so
-// the page's own clock only stands in where there's no sound at all.
+// only the speakers can tell.
 fn reach(due: Duration, began: MonotonicTime) {
   claim if succeeds { last Speakers.progress returned some(heard) and heard >= due }
 
   loop {
-    played = Speakers.progress() else (Clock.monotonic() - began)
+    played = Speakers.progress(Clock.monotonic() - began) else fail NoSound {}
     if played >= due { return }
-    await sleep(max(due - played, shortest_wait))
+    await sleep((due - played).clamp(shortest_wait, longest_wait))
   }
 }
 

@@ -1,17 +1,26 @@
-import test_tabs { open_tab, wait }
-import ./helpers { known_concert }
+import test_tabs { BrowserTab, css, open_tab, wait }
+import ./helpers { known_concert, play_song, voice }
 import ./pitch { Pitch }
 
 const stall = 4s
 
-// A score is held up once it has got as far as `stall_at`.
-data StallingSpeakers { stall_at: Duration, began: MonotonicTime? = none }
+const refusal =
+  "This browser can't play the choir's sound. Try again, or open this page in another browser."
 
-StallingSpeakers is Speakers {
-  fn play(edit self, _score: Score) { @began = Clock.monotonic() }
+// A score is held up once it has got as far as `stall_at`. The scores that are numbered in
+// `refused`, from 1, go silent at `refuse_at`.
+data TroubledSpeakers {
+  stall_at: Duration = 1h,
+  refused: List<Int> = [],
+  refuse_at: Duration = 0s,
+  scores: Int = 0,
+}
 
-  fn progress(self) -> Duration? {
-    elapsed = Clock.monotonic() - (try @began)
+TroubledSpeakers is Speakers {
+  fn play(edit self, _score: Score) { @scores += 1 }
+
+  fn progress(self, elapsed: Duration) -> Duration? {
+    if @refused.has(@scores) and elapsed >= @refuse_at { return none }
     elapsed - (elapsed - @stall_at).clamp(0s, stall)
   }
 
@@ -19,17 +28,57 @@ StallingSpeakers is Speakers {
   fn hush(self) {}
 }
 
-// These are the first song's start, its turn, and a moment before it ends at 25.19 seconds.
-with test_tabs, Speakers = StallingSpeakers { stall_at: each(0s, 13s, 25180ms) }
+with test_tabs
 
-test "wherever a song is held up, it ends before the answer is asked for" {
-  set_time_limit(2m)
+fn announced(tab: BrowserTab) -> List<Text> { tab.texts(css(".panel [role=status] p")) }
+
+// These are the first song's start, its turn, and a moment before it ends at 25.19 seconds.
+test "wherever a song is held up, it ends before the answer is asked for"
+    with Speakers = TroubledSpeakers { stall_at: each(0s, 13s, 25180ms) } {
   tab = open_tab(known_concert)
   tab.click("Hear the choir")
-
-  // A fake's clock only moves once for each wait, so the waits are short.
-  for _ in 0..(25100ms + stall) / 100ms { wait(100ms) }
+  wait(25100ms + stall)
   expect tab.is_visible("Still got it?") and Speakers.hush.calls.is_empty()
-  for _ in 0..2 { wait(100ms) }
+  wait(200ms)
   expect tab.is_visible("Where was home?")
+}
+
+test "wherever the sound is refused, the page says so, and asks and records nothing"
+    with Speakers = TroubledSpeakers { refused: [1], refuse_at: each(0s, 50ms, 15s, 25190ms) } {
+  tab = open_tab("/?concert=16")
+  expect announced(tab) == []
+  tab.click("Hear the choir")
+  wait(30s)
+  expect announced(tab) == [refusal] and tab.is_focused("Hear the choir")
+  expect tab.is_visible("Song 1 of 5 · 1 lift") and tab.texts(css(".occupied")) == ["Home"]
+  expect not tab.is_visible(voice) and tab.count(css(".lyrics")) == 0
+  expect tab.stored(:local, "history") is none and tab.stored(:session, "bookmark") is none
+}
+
+test "each press tries again, and the first that works plays the whole song"
+    with Speakers = TroubledSpeakers { refused: [1, 2] } {
+  tab = open_tab(known_concert)
+  for _ in 0..2 {
+    tab.click("Hear the choir")
+    expect announced(tab) == [refusal] and tab.is_visible("Can you hold on to one note?")
+  }
+
+  tab.click("Hear the choir")
+  expect announced(tab) == [] and tab.is_visible("This is home.")
+  wait(25s)
+  expect tab.is_visible("Still got it?")
+  wait(1s)
+  expect tab.is_visible("Where was home?") and tab.is_visible(voice)
+  tab.click("Lost it? Start this song again")
+  expect announced(tab) == []
+}
+
+test "a replay that can't be played leaves the result as it is"
+    with Speakers = TroubledSpeakers { refused: [2] } {
+  tab = open_tab(known_concert)
+  play_song(tab, -200)
+  expect tab.is_visible("Right on the note.") and tab.count(css(".lyrics")) == 0
+  expect tab.stored(:local, "history") is not none
+  tab.click("Next song")
+  expect announced(tab) == []
 }

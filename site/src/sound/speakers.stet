@@ -11,8 +11,10 @@ import ./voice { Voice }
 pub port Speakers {
   play(score: Score)
 
-  // How far the score has got, if one is playing. This stands still while the sound is held up.
-  progress() -> Duration?
+  // How far the score has got, or none if the browser couldn't play it. This stands still while the
+  // sound is held up. `elapsed` is the page's time since `play`, for speakers with no clock of
+  // their own, such as a test's.
+  progress(elapsed: Duration) -> Duration?
 
   // The lead holds a note alone, or slides to it if she's holding another.
   hold(pitch: Pitch)
@@ -31,7 +33,7 @@ pub data WebAudio {}
 
 pub WebAudio is Speakers {
   fn play(self, score: Score) { start_choir(score) }
-  fn progress(self) -> Duration? { time_played() }
+  fn progress(self, _elapsed: Duration) -> Duration? { time_played() }
   fn hold(self, pitch: Pitch) { slide_soloist(pitch) }
   fn hush(self) { silence() }
 }
@@ -49,17 +51,28 @@ fn time_played() -> Duration? {
 
 fn fresh_patch() -> Patch? {
   silence()
-  if @church is none and window.supports("AudioContext") { @church = Church(AudioContext()) }
+  if @church is none { @church = open_church() }
   room = try @church
   wake(room.context)
   Patch(room)
 }
 
-// A phone suspends the page's sound when it takes a call.
+fn open_church() -> Church? {
+  if not window.supports("AudioContext") { return none }
+  context = AudioContext() catch _ { return none }
+  Church(context)
+}
+
+// A phone suspends the page's sound when it takes a call. Sound that's only held up keeps this
+// waiting, but a refusal fails it, and then the next sound starts over with a new context.
 action wake(context: AudioContext) {
   restart if running
 
-  await context.resume() catch _ {}
+  await context.resume() catch _ {
+    silence()
+    @church = none
+    await context.close() catch _ {}
+  }
 }
 
 // The whole performance is scheduled at once, so a busy page can't make the choir stumble.
