@@ -2,7 +2,8 @@ import test_tabs { BrowserTab, css, open_tab, wait }
 import ./helpers { known_concert, play_song, voice }
 import ./pitch { Pitch }
 
-const stall = 4s
+const stall = 7s
+const waiting = "Waiting for sound…"
 
 const refusal =
   "This browser can't play the choir's sound. Try again, or open this page in another browser."
@@ -81,4 +82,20 @@ test "a replay that can't be played leaves the result as it is"
   expect tab.stored(:local, "history") is not none
   tab.click("Next song")
   expect announced(tab) == []
+}
+
+test "a song that's held up in its first chorus says that it's waiting"
+    with Speakers = TroubledSpeakers { stall_at: 8s } {
+  tab = open_tab(known_concert)
+  tab.click("Hear the choir")
+  wait(8s + 2s)
+  expect announced(tab) == []
+  wait(2s)
+  expect announced(tab) == [waiting] and tab.is_visible("Stop")
+  wait(3500ms)
+  expect announced(tab) == [] and tab.is_visible("The first key")
+  wait(16500ms)
+  expect tab.is_visible("Still got it?")
+  wait(300ms)
+  expect tab.is_visible("Where was home?")
 }
