@@ -1,5 +1,5 @@
 #!/usr/bin/env node
-// The built page waits while its sound is held up, and goes on when the sound does.
+// The built page waits while its sound is held up, says so, and goes on when the sound does.
 import assert from "node:assert/strict"
 import { rate, withBrowser } from "./recording.mjs"
 
@@ -9,17 +9,19 @@ async function stallSong(rate) {
   context.resume = async () => {}
   window.AudioContext = function () { return context }
   const heading = () => document.querySelector("h2").textContent
+  const look = () => [heading(), document.querySelector(".panel [role=status]").textContent]
 
   await startSong()
   await pause(7000)
-  const stalled = heading()
+  const stalled = look()
   await context.startRendering()
-  while (heading() === stalled) await pause(50)
+  while (heading() === stalled[0]) await pause(50)
+  const [, moving] = look()
   await pause(3000)
-  return [stalled, heading()]
+  return [stalled, moving, heading()]
 }
 
 // The call is over at 6.32 seconds, and the turn is from 12.44 to 14.48.
-const headings = await withBrowser(runInTab =>
+const seen = await withBrowser(runInTab =>
   runInTab({ address: "/?concert=3", script: stallSong, args: [rate] }))
-assert.deepEqual(headings, ["This is home.", "Going up…"])
+assert.deepEqual(seen, [["This is home.", "Waiting for sound…"], "", "Going up…"])

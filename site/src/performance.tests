@@ -8,6 +8,9 @@ const waiting = "Waiting for sound…"
 const refusal =
   "This browser can't play the choir's sound. Try again, or open this page in another browser."
 
+// A moment in the first song, which ends at 25.19 seconds.
+type Hundredths = Int where 0 <= it < 2519
+
 // A score is held up once it has got as far as `stall_at`. The scores that are numbered in
 // `refused`, from 1, go silent at `refuse_at`.
 data TroubledSpeakers {
@@ -97,5 +100,40 @@ test "a song that's held up in its first chorus says that it's waiting"
   wait(16500ms)
   expect tab.is_visible("Still got it?")
   wait(300ms)
+  expect tab.is_visible("Where was home?")
+}
+
+test "wherever a song stands still, it says so from three seconds on, until it moves" (
+  hundredths: Hundredths,
+) with Speakers = TroubledSpeakers { stall_at: 10ms * hundredths } {
+  tab = open_tab(known_concert)
+  tab.click("Hear the choir")
+  always(() => announced(tab) == [], () => wait(10ms * hundredths + 2990ms))
+  wait(610ms)
+  always(() => announced(tab) == [waiting] and tab.is_visible("Stop"), () => wait(3390ms))
+  wait(300ms)
+  always(() => announced(tab) == [], () => wait(26s))
+  expect tab.is_visible("Where was home?")
+}
+
+test "Stop ends the wait, and the next try has its own three seconds"
+    with Speakers = TroubledSpeakers { stall_at: 0s } {
+  tab = open_tab(known_concert)
+  for _ in 0..2 {
+    tab.click("Hear the choir")
+    wait(2s)
+    expect announced(tab) == []
+    wait(2s)
+    expect announced(tab) == [waiting]
+    tab.click("Stop")
+    expect announced(tab) == [] and tab.is_visible("Hear the choir")
+  }
+}
+
+test "a song that's never held up never says that it's waiting"
+    with Speakers = TroubledSpeakers {} {
+  tab = open_tab(known_concert)
+  tab.click("Hear the choir")
+  always(() => announced(tab) == [], () => wait(30s))
   expect tab.is_visible("Where was home?")
 }
