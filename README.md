@@ -24,7 +24,7 @@ It's written in Stet, whose pages are experimental. It has only been tried in Ch
 - A lift is one, two or three semitones. A song climbs eleven at most, since twelve would end on the answer.
 - Both chords of the amen leave out the home note. Choruses and turns may pass through it. The amen goes from IV to I, or from ♭VI after a climb of three or seven, when IV would have the home note. In the closing chord, a second or a sixth stands in for it. Other notes' overtones would bring it back, so the synthesizer also filters it out of the whole amen.
 - The chart shows every amen as ? and I, since its chords' true names would give the climb away.
-- A song can be started again before it's answered, but not paused or skipped. If the browser holds up the sound, as when you leave the page and come back, the page waits for it.
+- A song can be started again before it's answered, but not paused or skipped. If the browser holds up the sound, as when you leave the page and come back, the page waits for it. After three seconds it says "Waiting for sound…". A replay waits too, but says nothing.
 - If the browser has no Web Audio, or refuses to open or start it, the page says so on the song's first screen, and asks for no answer. Each press tries again.
 - The plain address opens the tab's own concert, which is the first that it played. Playing a friend's link doesn't change that, but **New concert** does.
 
@@ -73,7 +73,7 @@ This rule stops at the tab. In another tab or browser the same songs can be answ
   - test/voices.mjs checks the notes that each singer and organ pipe is given in one song.
   - test/sound.mjs records that song. It checks the opening note, the home chord and the closing chord, that nothing clips, and that the sliding voice is within five cents of where it's put.
   - test/silent.mjs checks that the page says when Web Audio is missing, refused or closed, and that the next press plays the song.
-  - test/stalled.mjs checks that the page waits while the sound is held up.
+  - test/stalled.mjs checks that the page waits while the sound is held up, and says so.
   - test/closing.mjs records an amen after each of the eleven climbs, with the organ and the last chorus's echo. In each chord, the home note has to have under 2% of the power from E2 to C7. The first chord's notes all have to be heard, and the closing chord's have to be the three loudest. slow/every_closing.mjs does that from all twelve keys, and is run by hand. The most that it has found is 0.7%.
 - What the page shows and does: the staircase's shape, the other words, the averages, the history, the slider and interrupted gestures.
 

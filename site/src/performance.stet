@@ -7,11 +7,15 @@ import ./sound/speakers { Speakers }
 const shortest_wait = 20ms
 const longest_wait = 250ms
 
+// The sound counts as held up once it has stood still for this long.
+const patience = 3s
+
 // The browser couldn't play the sound.
 pub data NoSound {}
 
 pub var phrase: Phrase? = none
 pub var syllable_index = 0
+pub var is_held_up = false
 
 // The choir stays on a step after it has stopped singing.
 pub var step = 0
@@ -56,8 +60,13 @@ pub fn perform(phrases: List<Phrase>) {
 fn reach(due: Duration, began: MonotonicTime) {
   claim if succeeds { last Speakers.progress returned some(heard) and heard >= due }
 
+  var last_played: Duration? = none, moved_at = began
   loop {
-    played = Speakers.progress(Clock.monotonic() - began) else fail NoSound {}
+    now = Clock.monotonic()
+    played = Speakers.progress(now - began) else fail NoSound {}
+    if last_played != played { moved_at = now }
+    last_played = played
+    @is_held_up = now - moved_at >= patience
     if played >= due { return }
     await sleep((due - played).clamp(shortest_wait, longest_wait))
   }
@@ -66,5 +75,6 @@ fn reach(due: Duration, began: MonotonicTime) {
 pub fn stop(on_step: Int) {
   Speakers.hush()
   @phrase = none
+  @is_held_up = false
   @step = on_step
 }

@@ -30,6 +30,8 @@ view SoundNotice() {
       <p key={game.silent_tries}>
         "This browser can't play the choir's sound. Try again, or open this page in another browser."
       </p>
+    } else if game.phase == :listening and performance.is_held_up {
+      <p>"Waiting for sound…"</p>
     }
   </div>
 }
