@@ -8,7 +8,7 @@ async function pressTwice(trouble, rate) {
   const text = selector => [...document.querySelectorAll(selector)].map(it => it.textContent).join("")
   const look = () => ({
     heading: text("h2"),
-    announced: text(".panel [role=status]"),
+    announced: text(".stage [role=status]"),
     hasError: document.body.textContent.includes("Something went wrong"),
     history: localStorage.getItem("history"),
   })

@@ -9,7 +9,7 @@ async function stallSong(rate) {
   context.resume = async () => {}
   window.AudioContext = function () { return context }
   const heading = () => document.querySelector("h2").textContent
-  const look = () => [heading(), document.querySelector(".panel [role=status]").textContent]
+  const look = () => [heading(), document.querySelector(".stage [role=status]").textContent]
 
   await startSong()
   await pause(7000)

@@ -34,7 +34,7 @@ TroubledSpeakers is Speakers {
 
 with test_tabs
 
-fn announced(tab: BrowserTab) -> List<Text> { tab.texts(css(".panel [role=status] p")) }
+fn announced(tab: BrowserTab) -> List<Text> { tab.texts(css(".stage [role=status] p")) }
 
 // These are the first song's start, its turn, and a moment before it ends at 25.19 seconds.
 test "wherever a song is held up, it ends before the answer is asked for"
@@ -136,4 +136,19 @@ test "a song that's never held up never says that it's waiting"
   tab.click("Hear the choir")
   always(() => announced(tab) == [], () => wait(30s))
   expect tab.is_visible("Where was home?")
+}
+
+test "both messages are on the screen of a small phone"
+    with Speakers = TroubledSpeakers { stall_at: 0s, refused: [1] } {
+  set_time_limit(2m)
+  tab = open_tab(known_concert)
+  tab.resize(340, 700)
+  for message in [refusal, waiting] {
+    tab.click("Hear the choir")
+    wait(4s)
+    expect announced(tab) == [message]
+    box = tab.bounding_box(css(".notice p"))
+    expect 0.0 <= box.x and box.x + box.width <= 340.0
+    expect 0.0 <= box.y and box.y + box.height <= 700.0
+  }
 }

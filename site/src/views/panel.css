@@ -14,7 +14,3 @@ figcaption { margin: 0 0 0.6rem; color: var(--quiet); font-size: 0.85rem; }
 }
 
 .changes .now { background: #7b3f78; color: #fff; }
-
-/* An empty status has to stay in the page, but shouldn't add a gap. */
-.notice:empty { position: absolute; }
-.panel .notice p { padding: 0.7rem 0.9rem; border-left: 3px solid var(--home); border-radius: 8px; background: var(--well); color: inherit; }

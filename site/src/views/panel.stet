@@ -18,22 +18,7 @@ pub view Panel() {
       :searching => <Searching/>
       :revealed | :finished => <Result/>
     }
-    <SoundNotice/>
   </section>
-}
-
-// A screen reader only announces what's added to a status that was already there. So the status
-// stays, and each failed try adds its message afresh.
-view SoundNotice() {
-  <div class="notice" role="status">
-    if game.phase == :waiting and game.silent_tries > 0 {
-      <p key={game.silent_tries}>
-        "This browser can't play the choir's sound. Try again, or open this page in another browser."
-      </p>
-    } else if game.phase == :listening and performance.is_held_up {
-      <p>"Waiting for sound…"</p>
-    }
-  </div>
 }
 
 view Waiting() {
