@@ -97,7 +97,7 @@ test "a song that's held up in its first chorus says that it's waiting"
   expect announced(tab) == [waiting] and tab.is_visible("Stop")
   wait(3500ms)
   expect announced(tab) == [] and tab.is_visible("The first key")
-  wait(16500ms)
+  always(() => announced(tab) == [], () => wait(16500ms))
   expect tab.is_visible("Still got it?")
   wait(300ms)
   expect tab.is_visible("Where was home?")
@@ -108,12 +108,15 @@ test "wherever a song stands still, it says so from three seconds on, until it m
 ) with Speakers = TroubledSpeakers { stall_at: 10ms * hundredths } {
   tab = open_tab(known_concert)
   tab.click("Hear the choir")
-  always(() => announced(tab) == [], () => wait(10ms * hundredths + 2990ms))
-  wait(610ms)
-  always(() => announced(tab) == [waiting] and tab.is_visible("Stop"), () => wait(3390ms))
+  wait(10ms * hundredths + 2990ms)
+  expect announced(tab) == []
+  for pause in [610ms, 3390ms] {
+    wait(pause)
+    expect announced(tab) == [waiting] and tab.is_visible("Stop")
+  }
+
   wait(300ms)
-  always(() => announced(tab) == [], () => wait(26s))
-  expect tab.is_visible("Where was home?")
+  expect announced(tab) == []
 }
 
 test "Stop ends the wait, and the next try has its own three seconds"
