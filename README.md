@@ -4,7 +4,7 @@ A game for the ear. A synthesized gospel choir sings a home note, and then lifts
 
 Drag the light, or use the arrow keys, and press **This is home**. The choir then climbs the staircase again with its keys named, and a line shows how far the last chorus pulled your memory. Press a step to hear your note in that key.
 
-A concert has five songs, with one to five lifts. At the end you can copy a link that gives a friend the same five. A tab keeps your answers to every concert that you play in it, and your history stays in your browser.
+A concert has five songs, with one to five lifts. At the end you can copy a link that gives a friend the same five. The link holds only the concert's number, so a number has to keep its songs. A tab keeps your answers to every concert that you play in it, and your history stays in your browser.
 
     stet run --watch      # serves the page
     stet prove            # proves the claims
@@ -12,10 +12,6 @@ A concert has five songs, with one to five lifts. At the end you can copy a link
     stet release          # writes the site to site/dist
 
 It's written in Stet, whose pages are experimental. It has only been tried in Chromium, and its sound has been measured but not yet judged by ear.
-
-## Questions for the owner
-
-- **Should answers belong to the browser, and not to the tab?** Closing a tab loses its unfinished concert, and a second tab can answer the same songs again, which the history counts twice. Keeping them for the browser would end both, but two people who share one couldn't take the same challenge.
 
 ## Choices that the brief left open
 
@@ -26,6 +22,7 @@ It's written in Stet, whose pages are experimental. It has only been tried in Ch
 - The chart shows every amen as ? and I, since its chords' true names would give the climb away.
 - A song can be started again before it's answered, but not paused or skipped. If the browser holds up the sound, as when you leave the page and come back, the page waits for it. After three seconds it says "Waiting for sound…". A replay waits too, but says nothing.
 - If the browser has no Web Audio, or refuses to open or start it, the page says so on the song's first screen, and asks for no answer. Each press tries again.
+- Answers belong to the tab, so that two people who share a browser can take the same challenge. Closing a tab loses its unfinished concert, and a second tab can answer the same songs again, which the history counts twice.
 - The plain address opens the tab's own concert, which is the first that it played. Playing a friend's link doesn't change that, but **New concert** does.
 
 ## What's proved
@@ -41,8 +38,8 @@ It's written in Stet, whose pages are experimental. It has only been tried in Ch
 
 **What the speakers are given**
 
-- Every score that the page plays has exactly the notes that were written, for the same voices and in the same order. So the ranges, the opening note and the closing chord hold for the score too.
-- The page only asks for home after a song whose speakers report that they've played it. Whether the browser really did is only tested.
+- Every score that the page plays has exactly the notes that were written, for the same voices and in the same order. So the ranges, the opening note and the amen's notes hold for the score too.
+- A song only ends in "Where was home?" if the speakers last reported that they were playing it. That their report is true, and that nothing else brings up the question, are only tested.
 - The sliding voice asks the speakers for the very pitch that it's given.
 
 These stop at the Speakers port. They don't cover when each note sounds, or the sound that Web Audio makes of it.
@@ -68,14 +65,14 @@ This rule stops at the tab. In another tab or browser the same songs can be answ
 - That the page plays the song that it then judges, and judges the note that the slider sang.
 - That a concert's number keeps its songs. site/src/concert.tests pins the keys and lifts of all 99,999 concerts, and every note of all five songs in a thousand of them.
 - That the page saves its record of answers and reads it back, and adds each new answer to the history. If Back brings up a page from before its song was answered, it catches up with that record.
-- That drawing a song's keys finishes, that chords are whole, that chords and notes have their right names, that the tune rises with each lift, and that the notes are in time with the page.
+- That drawing a song's keys finishes, that chords are whole, that the amen's two differ, that chords and notes have their right names, that the tune rises with each lift, and that the notes are in time with the page.
 - The synthesizer, in the built page:
   - test/voices.mjs checks the notes that each singer and organ pipe is given in one song.
   - test/sound.mjs records that song. It checks the opening note, the home chord and the closing chord, that nothing clips, and that the sliding voice is within five cents of where it's put.
   - test/silent.mjs checks that the page says when Web Audio is missing, refused or closed, and that the next press plays the song.
   - test/stalled.mjs checks that the page waits while the sound is held up, and says so.
   - test/closing.mjs records an amen after each of the eleven climbs, with the organ and the last chorus's echo. In each chord, the home note has to have under 2% of the power from E2 to C7. The first chord's notes all have to be heard, and the closing chord's have to be the three loudest. slow/every_closing.mjs does that from all twelve keys, and is run by hand. The most that it has found is 0.7%.
-- What the page shows and does: the staircase's shape, the other words, the averages, the history, the slider and interrupted gestures.
+- What the page shows and does: the staircase's shape, the other words, that the amen's screen reads the same after every climb, when the sound's two messages come and go, the averages, the history, the slider and interrupted gestures. Both messages are in a status region for screen readers, but haven't been tried with one.
 
 Saved answers, and the number in a link, are checked for range each time that they're read.
 
@@ -94,4 +91,4 @@ It's all in site/src.
 
 To drive the page with `stet eval`, give it site/src/app.tests, whose speakers are fakes. The real ones keep their own time, which a simulated `wait` doesn't move.
 
-The page uses Stet's look, icons and toasts. It leaves widgets/range_slider, which is for two thumbs, and widgets/shortcuts, since the only keys are the slider's own. It leaves extra/data_table too, because the finale is a list of five pictures in the order that they were sung, with nothing to sort or filter.
+The page uses Stet's look, icons and toasts. The sound's two messages aren't toasts, since the page has to take them down as soon as the sound works. It leaves widgets/range_slider, which is for two thumbs, and widgets/shortcuts, since the only keys are the slider's own. It leaves extra/data_table too, because the finale is a list of five pictures in the order that they were sung, with nothing to sort or filter.
