@@ -13,6 +13,25 @@ A concert has five songs, with one to five lifts. At the end you can copy a link
 
 It's written in Stet, whose pages are experimental. It has only been tried in Chromium, and its sound has been measured but not yet judged by ear.
 
+## Practice, and another try
+
+**Practice** is offered on each concert song's first screen and on the finale. Its songs have no end, and are sung, hidden, judged and replayed by the concert's rules. **Back to the concert** returns to where that was left.
+
+- **The guide** is a soft voice that hums home, in the octave where the lead first sang it, and the stage says when it does. It begins with the first chorus. With Full it stops as the amen begins, with Part it stops as the last chorus begins, and with Off it never sings. A replay has no guide.
+- **The level** is one to five lifts and a guide setting. Changing either, on a song's first screen, draws a new song and clears the streak.
+- Two finds in a row take Full to Part, Part to Off, and Off to one more lift with Part. Five lifts with Off stays. The streak then starts again.
+- A miss clears the streak, and takes Off to Part, Part to Full, and Full to one less lift with Full. One lift with Full stays.
+- **The best** is the most lifts at which a streak of two was made with Off.
+- The first visit starts with Full, at the fewest lifts where the concert history has no songs or under half found, or else at five. From then on the browser keeps the level, streak and best. Between tabs the latest change wins, but the best never falls. A reload stays in practice, with a new song.
+- Every climb that the number of lifts allows is equally likely, and home is never that of the last practice song heard. Stopping a song and starting it again keeps that song.
+- **Try it with the guide** is offered after any miss, in a concert too. It sings the same song with Full, and its result is marked "Not counted". Stopping it, or failed sound, goes back to the first answer's result.
+
+These must always hold:
+
+- Practice and further tries never change a concert's answers, candles, score or history.
+- Of all answers, only a practice song's first moves the level, streak or best.
+- The guide only ever sings home, and never in the amen or while home is asked for.
+
 ## Choices that the brief left open
 
 - An answer is home if it's less than 50 cents, or half a semitone, from the home note in any octave.
