@@ -21,8 +21,9 @@ pub data Syllable {
 
 pub type Section = call | chorus | turn | amen | replay
 
-// `step` is where the choir stands. A turn is sung from the step that it's leaving.
-pub data Phrase { section: Section, step: Int, syllables: List<Syllable> }
+// `step` is where the choir stands. A turn is sung from the step that it's leaving. `guide` is
+// what the guide hums through all of the phrase, if it's humming.
+pub data Phrase { section: Section, step: Int, syllables: List<Syllable>, guide: Pitch? = none }
 
 spec fn Syllable.sounds(self, class: Int) -> Bool {
   @voicing.bass % 12 == class

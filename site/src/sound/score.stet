@@ -17,6 +17,7 @@ pub data Entry {
   parts: List<Pitch>,
   lead: Pitch?,
   muted: PitchClass?,
+  guide: Pitch?,
 }
 
 pub data Score { entries: List<Entry> = [], claps: List<F64> = [], jingles: List<F64> = [] }
@@ -92,7 +93,7 @@ proof fn ends_are_kept(phrases: [Phrase]) {
 
 fn seconds_at(ticks: Int) -> F64 { F64((lead_in + chart.tick * ticks).ms()) / 1000.0 }
 
-fn Entry.of(syllable: Syllable, start: Int) -> Entry {
+fn Entry.of(syllable: Syllable, guide: Pitch?, start: Int) -> Entry {
   claim result.sings(syllable) and result.is_singable()
 
   Entry {
@@ -103,6 +104,7 @@ fn Entry.of(syllable: Syllable, start: Int) -> Entry {
     parts: Part.all.map(part => Pitch(syllable.voicing.note(part) * semitone)),
     lead: syllable.lead,
     muted: syllable.muted,
+    guide,
   }
 }
 
@@ -115,12 +117,21 @@ pub fn Score.of(phrases: [Phrase]) -> Score {
     for at, syllable in phrase.syllables {
       invariant are_sung(score.entries, syllables_of(phrases[..done]) + phrase.syllables[..at])
 
-      score.entries.push(Entry.of(syllable, ticks))
+      score.entries.push(Entry.of(syllable, phrase.guide, ticks))
       ticks += syllable.ticks
     }
   }
 
   score
+}
+
+pub data Hum { pitch: Pitch, from: F64, to: F64 }
+
+// The guide holds its note in one breath, through all of the syllables that have it.
+pub fn Score.hum(self) -> Hum? {
+  guided = @entries.filter(entry => entry.guide is not none)
+  (first, last) = (try guided.first(), try guided.last())
+  Hum { pitch: try first.guide, from: first.from, to: last.to }
 }
 
 // The claps are on two and four. The tambourine joins at the first lift, and swings each beat.
