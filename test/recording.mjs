@@ -87,14 +87,18 @@ export async function withBrowser(work) {
   }
 }
 
-const taper = Float64Array.from({ length: rate }, (_, i) => Math.sin(Math.PI * i / rate) ** 2)
+// The samples from `from` on, faded in and out.
+function tapered(samples, from, seconds) {
+  const start = Math.round(from * rate), length = Math.round(seconds * rate)
+  return Float64Array.from({ length }, (_, i) => samples[start + i] * Math.sin(Math.PI * i / length) ** 2)
+}
 
-// The power at one frequency, over the second that begins at `from`, by Goertzel's method.
-function powerAt(samples, from, hertz) {
-  const start = Math.round(from * rate), turn = 2 * Math.cos(2 * Math.PI * hertz / rate)
+// The power at one frequency, by Goertzel's method.
+function powerAt(stretch, hertz) {
+  const turn = 2 * Math.cos(2 * Math.PI * hertz / rate)
   let last = 0, before = 0
-  for (let i = 0; i < rate; i++) {
-    const next = samples[start + i] * taper[i] + turn * last - before
+  for (let i = 0; i < stretch.length; i++) {
+    const next = stretch[i] + turn * last - before
     before = last
     last = next
   }
@@ -102,11 +106,11 @@ function powerAt(samples, from, hertz) {
 }
 
 // The power within half a semitone of a note, and how many cents sharp it is on average.
-export function measure(samples, from, note) {
-  const center = 440 * 2 ** ((note - 69) / 12)
+export function measure(samples, from, note, seconds = 1) {
+  const center = 440 * 2 ** ((note - 69) / 12), stretch = tapered(samples, from, seconds)
   let power = 0, moment = 0
   for (let hertz = Math.ceil(center / 1.029); hertz <= center * 1.029; hertz++) {
-    const share = powerAt(samples, from, hertz)
+    const share = powerAt(stretch, hertz)
     power += share
     moment += share * 1200 * Math.log2(hertz / center)
   }
@@ -116,10 +120,10 @@ export function measure(samples, from, note) {
 export const names = ["C", "Db", "D", "Eb", "E", "F", "Gb", "G", "Ab", "A", "Bb", "B"]
 
 // Each note's share of the power, from E2 up to `highest`, with its octaves added together.
-export function shares(samples, from, highest) {
+export function shares(samples, from, highest, seconds = 1) {
   const powers = names.map(() => 0)
   for (let note = 40; note <= highest; note++) {
-    powers[note % 12] += measure(samples, from, note).power
+    powers[note % 12] += measure(samples, from, note, seconds).power
   }
   const total = powers.reduce((a, b) => a + b)
   return powers.map(power => power / total)

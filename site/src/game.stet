@@ -1,6 +1,7 @@
 // The concert that's being played, and how far the listener has got.
 import router
-import ./concert { Concert, Number }
+import ./concert { Concert, Number, Outcome }
+import ./guide { Guide }
 import ./performance { NoSound }
 import ./pitch { Pitch }
 import ./replay
@@ -21,7 +22,20 @@ pub var has_heard_voice = false
 // How many presses in a row the browser couldn't play the song for.
 pub var silent_tries = 0
 
+// The answer to a further try at the song, while that try's result is shown.
+pub var uncounted: Pitch? = none
+
 pub live journey = @current.journey()
+
+// Once a song has this, singing it again is a further try.
+live first_outcome = @current.outcome()
+
+// The result that's shown. A further try hides it, and then has its own.
+pub live outcome: Outcome? = if @phase == :revealed {
+  @first_outcome.map(first => Outcome { ..first, answer: @uncounted else first.answer })
+} else {
+  none
+}
 
 fn first_concert() -> Concert {
   saved.resume(number_in_address() else saved.own_number() else random_number())
@@ -35,7 +49,7 @@ fn first_phase(resumed: Concert) -> Phase {
 task catch_up {
   run while not @current.answers.starts_with(saved.resume(@current.number).answers)
 
-  stop_singing(0)
+  leave_screen()
   @current = saved.resume(@current.number)
   @phase = first_phase(@current)
 }
@@ -55,17 +69,31 @@ pub action listen() {
   restart if running
 
   @phase = :listening
-  await performance.perform_song(@current.song()) catch NoSound(_) {
+  guide: Guide = if @first_outcome is none { :off } else { :full }
+  await performance.perform_song(@current.song(), guide) catch NoSound(_) {
     performance.stop(0)
     @silent_tries += 1
-    @phase = :waiting
+    @phase = resting_phase()
     return
   }
 
   ask_for_home()
 }
 
+pub fn retry() {
+  sing_again.stop()
+  soloist.stop()
+  @uncounted = none
+  listen()
+}
+
+// A further try has no first screen, so it goes back to the first answer's result.
+fn resting_phase() -> Phase {
+  if @first_outcome is none { :waiting } else { :revealed }
+}
+
 fn ask_for_home() {
+  @silent_tries = 0
   @slid = 0
   @has_heard_voice = false
   @phase = :searching
@@ -80,10 +108,19 @@ fn stop_singing(on_step: Int) {
   @silent_tries = 0
 }
 
+fn leave_screen() {
+  stop_singing(0)
+  @uncounted = none
+}
+
 // A song can't be paused, since the point is to carry its first note through all of it.
 pub fn go_to_start() {
-  stop_singing(0)
-  @phase = :waiting
+  leave_screen()
+  @phase = resting_phase()
+}
+
+pub fn start_again() {
+  if @first_outcome is none { go_to_start() } else { retry() }
 }
 
 pub fn slide_to(position: Slide) {
@@ -103,27 +140,33 @@ pub fn grab_voice() {
 
 pub fn answer() {
   if @phase != :searching or not @has_heard_voice { return }
-  @current.answer(slide.pitch_at(@journey, @slid))
+  given = slide.pitch_at(@journey, @slid)
+  if @first_outcome is none { answer_in_concert(given) } else { @uncounted = given }
+  @phase = :revealed
+  replay_journey()
+}
+
+fn answer_in_concert(given: Pitch) {
+  @current.answer(given)
   saved.keep_answer(@current)
 
   // A link leads back to its concert, but only the plain address leads back to the tab's own.
   if number_in_address() is none or saved.own_number() is none { saved.make_own(@current.number) }
-  @phase = :revealed
-  replay_journey()
 }
 
 action sing_again(phrases: List<Phrase>) {
   restart if running
 
   soloist.stop()
+  @silent_tries = 0
   await performance.perform(phrases) catch NoSound(_) { performance.stop(performance.step) }
 }
 
 pub fn replay_journey() { sing_again(replay.journey(@current.song())) }
 
 pub fn audition(step: Int) {
-  outcome = @current.outcome() else return
-  sing_again([replay.audition(@current.song(), step, outcome.answer)])
+  shown = @outcome else return
+  sing_again([replay.audition(@current.song(), step, shown.answer)])
 }
 
 pub fn hear_note(note: Pitch) {
@@ -132,7 +175,7 @@ pub fn hear_note(note: Pitch) {
 }
 
 pub fn go_on() {
-  stop_singing(0)
+  leave_screen()
   @phase = if @current.is_on_last_song() { :finished } else { :waiting }
   @current.advance()
 }

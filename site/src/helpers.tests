@@ -17,6 +17,9 @@ pub const known_concert = "/?concert=3"
 
 pub const voice = "The voice’s pitch"
 
+pub const try_again = "Try it with the guide"
+pub const humming = "The guide is humming"
+
 pub fn hear_song(tab: BrowserTab) {
   tab.click("Hear the choir")
   wait(1m)
@@ -25,9 +28,23 @@ pub fn hear_song(tab: BrowserTab) {
 // Hears the song, and answers with a note that's this many cents from its last key.
 pub fn play_song(tab: BrowserTab, cents: Int) {
   hear_song(tab)
+  answer_with(tab, cents)
+}
+
+pub fn play_try(tab: BrowserTab, cents: Int) {
+  tab.click(try_again)
+  wait(1m)
+  answer_with(tab, cents)
+}
+
+pub fn answer_with(tab: BrowserTab, cents: Int) {
   tab.type(voice, "{cents}")
   tab.click("Hear the voice")
   tab.click("This is home")
 }
+
+pub fn scores_played() -> List<Score> { Speakers.play.calls.map(call => call.args.score) }
+
+pub fn last_score() -> Score { scores_played().last() else panic("the choir has sung") }
 
 pub fn notes_held() -> List<Pitch> { Speakers.hold.calls.map(call => call.args.pitch) }

@@ -1,5 +1,6 @@
 // What the choir is doing at this moment.
 import ./chart { tick }
+import ./guide { Guide }
 import ./song { Phrase, Song, Syllable }
 import ./sound/score { Score }
 import ./sound/speakers { Speakers }
@@ -21,8 +22,9 @@ pub var is_held_up = false
 pub var step = 0
 
 pub live syllable: Syllable? = @phrase?.syllables.get(@syllable_index)
+pub live is_guide_humming = @phrase?.guide is not none and not @is_held_up
 
-pub fn perform_song(song: Song) {
+pub fn perform_song(song: Song, guide: Guide) {
   claim before Speakers.play(played) {
     played.sings(song.phrases) and played.asks_for(song.journey)
   }
@@ -30,7 +32,7 @@ pub fn perform_song(song: Song) {
   // A song only counts as sung on the speakers' own word.
   claim if succeeds { last Speakers.progress returned some(_) }
 
-  await perform(song.phrases)
+  await perform(guide.join(song))
 }
 
 // Sings the phrases, and returns when they're over. After a failure, the caller has to `stop`.

@@ -1,5 +1,5 @@
 import test_tabs { BrowserTab, css, open_tab, wait }
-import ./helpers { known_concert, play_song, voice }
+import ./helpers { answer_with, humming, known_concert, play_song, play_try, try_again, voice }
 import ./pitch { Pitch }
 
 const stall = 7s
@@ -154,4 +154,48 @@ test "both messages are on the screen of a small phone"
     expect 0.0 <= box.x and box.x + box.width <= 340.0
     expect 0.0 <= box.y and box.y + box.height <= 700.0
   }
+}
+
+// The song and its replay are the first two scores, and a try and its replay are the next two.
+test "a try that can't be played goes back to the first answer's result, and says why"
+    with Speakers = TroubledSpeakers { refused: [5, 6], refuse_at: each(0s, 15s) } {
+  tab = open_tab("/?concert=16")
+  play_song(tab, -100)
+  play_try(tab, 0)
+  for _ in 0..2 {
+    tab.click(try_again)
+    wait(30s)
+    expect announced(tab) == [refusal] and tab.is_visible("Caught between keys.")
+    expect not tab.is_visible("Not counted") and not tab.is_visible(humming)
+  }
+
+  tab.click(try_again)
+  expect announced(tab) == []
+  wait(30s)
+  answer_with(tab, -300)
+  expect announced(tab) == [] and tab.is_visible("Not counted")
+}
+
+test "a failed try's message is on a phone's screen, until something else is played"
+    with Speakers = TroubledSpeakers { refused: [3] } {
+  set_time_limit(2m)
+  tab = open_tab("/?concert=16")
+  tab.resize(340, 600)
+  play_song(tab, -100)
+  tab.click(try_again)
+  wait(1s)
+  expect announced(tab) == [refusal] and tab.bounding_box(css(".notice p")).y >= 0.0
+  tab.click(each("Replay the journey", "Next song"))
+  expect announced(tab) == []
+}
+
+test "the guide isn't shown humming while a try is held up"
+    with Speakers = TroubledSpeakers { stall_at: 8s } {
+  tab = open_tab(known_concert)
+  play_song(tab, 0)
+  tab.click(try_again)
+  wait(12s)
+  expect announced(tab) == [waiting] and not tab.is_visible(humming)
+  wait(4s)
+  expect announced(tab) == [] and tab.is_visible(humming)
 }

@@ -6,6 +6,8 @@ import ../pitch { PitchClass, semitone }
 pub type Patch {
   pub readonly context: AudioContext,
   pub readonly output: GainNode,
+  // What's sent here is heard without the room's echo.
+  pub readonly dry_output: GainNode,
   pub readonly noise: AudioBufferSourceNode,
   sources: List<AudioScheduledSourceNode>,
   room: GainNode,
@@ -17,11 +19,14 @@ pub type Patch {
 pub fn Patch.new(church: Church) -> Patch {
   output = GainNode(church.context)
   output.connect(church.input)
+  dry_output = GainNode(church.context)
+  dry_output.connect(church.limiter)
   noise = AudioBufferSourceNode(church.context, buffer: church.noise, loop_value: true)
   noise.start()
   Patch {
     context: church.context,
     output,
+    dry_output,
     noise,
     sources: [noise],
     room: church.input,
@@ -66,12 +71,12 @@ pub fn Patch.mute(edit self, class: PitchClass, at: F64) {
 // It fades first, since a sudden stop would click.
 pub fn Patch.silence(self) {
   now = @context.current_time
-  @output.gain.set_target_at_time(0, now, 0.05)
+  for output in [@output, @dry_output] { output.gain.set_target_at_time(0, now, 0.05) }
   for source in @sources { source.stop(now + 0.5) }
 }
 
 // The room that everything is heard in.
-pub type Church { pub readonly context: AudioContext, input: GainNode, noise: AudioBuffer }
+pub type Church { pub readonly context: AudioContext, input: GainNode, limiter: DynamicsCompressorNode, noise: AudioBuffer }
 
 pub fn Church.new(context: AudioContext) -> Church {
   limiter = DynamicsCompressorNode(context, threshold: -8, knee: 6, ratio: 12)
@@ -86,7 +91,7 @@ pub fn Church.new(context: AudioContext) -> Church {
     .connect(echoes)
     .connect(GainNode(context, gain: 0.6))
     .connect(limiter)
-  Church { context, input, noise: white_noise(context, seconds: 1.3, decay: 0.0) }
+  Church { context, input, limiter, noise: white_noise(context, seconds: 1.3, decay: 0.0) }
 }
 
 fn white_noise(context: AudioContext, seconds: F64, decay: F64) -> AudioBuffer {

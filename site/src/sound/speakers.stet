@@ -3,6 +3,7 @@ import browser
 import ../pitch { Pitch }
 import ../voicing { Part }
 import ./band
+import ./hum
 import ./patch { Church, Patch }
 import ./score { Score }
 import ./voice { Voice }
@@ -88,6 +89,7 @@ fn start_choir(score: Score) {
     if entry.muted is some(class) { patch.mute(class, from) }
   }
 
+  if score.hum() is some(held) { hum.sing(edit patch, held, start) }
   band.play_organ(edit patch, score, start)
   band.clap(patch, score, start)
   band.shake_tambourine(patch, score, start)

@@ -106,7 +106,7 @@ view Searching() {
     <button class="primary" disabled={not game.has_heard_voice} on.click={game.answer()}>
       "This is home"
     </button>
-    <button class="ghost" on.click={game.go_to_start()}>"Lost it? Start this song again"</button>
+    <button class="ghost" on.click={game.start_again()}>"Lost it? Start this song again"</button>
   </div>
   <p class="hint wide-only">
     <kbd>"↑"</kbd> " "

@@ -2,6 +2,8 @@
 .yours { color: var(--yours); }
 .last { color: var(--last); }
 
+.badge { align-self: start; }
+
 .pull { display: grid; gap: 0.6rem; padding: 0.8rem 1rem; border-radius: 12px; background: var(--well); }
 .pull p { font-size: 0.92rem; }
 h3 { display: flex; align-items: baseline; justify-content: space-between; margin: 0; font-size: 1rem; font-weight: 500; }

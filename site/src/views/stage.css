@@ -71,6 +71,9 @@
 .lyrics span { transition: color 0.15s; }
 .lyrics .sung { color: #fff3da; }
 
+.guide { position: absolute; top: max(2.9rem, 9cqh); left: 0.8rem; }
+.guide span { display: flex; align-items: center; gap: 0.4rem; padding: 0.3rem 0.8rem; border: 1px solid var(--home); border-radius: 1rem; background: var(--popover); box-shadow: 0 0 18px #f6c56155; color: var(--home); font-size: 0.9rem; }
+
 /* A low stage has no room for the words under the names of the keys. */
 @container (max-height: 28rem) {
   .stair { padding-bottom: 3cqh; }

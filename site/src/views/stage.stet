@@ -1,4 +1,5 @@
 // The staircase of keys, with the choir on it.
+import icons { Icon }
 import ../game
 import ../performance
 import ../staircase { Step }
@@ -8,7 +9,7 @@ import ./nave { Nave }
 import ./voice_slider { VoiceSlider }
 
 pub view Stage() {
-  live revealed = game.current.outcome().map(outcome => staircase.revealed(outcome))
+  live revealed = game.outcome.map(outcome => staircase.revealed(outcome))
   live steps = @revealed?.steps else staircase.veiled(game.journey.lifts.size)
 
   <div class="stage {game.phase.name}">
@@ -20,6 +21,7 @@ pub view Stage() {
     </div>
     if @revealed is some(revealed) { <Gauge picture={revealed}/> }
     <Lyrics/>
+    <GuideSign/>
     <SoundNotice/>
     if game.phase == :searching { <VoiceSlider/> }
   </div>
@@ -45,7 +47,7 @@ view Stair(step: Step) {
 
 view Singers(step: Step) {
   live is_rising = performance.phrase?.section is some(:turn | :amen)
-  live is_rejoicing = game.current.outcome()?.verdict().is_home() == true
+  live is_rejoicing = game.outcome?.verdict().is_home() == true
 
   <div
     class="singers"
@@ -67,11 +69,19 @@ view Lyrics() {
   </p>
 }
 
+view GuideSign() {
+  <div class="guide" role="status">
+    if performance.is_guide_humming {
+      <span><Icon name={icons.audio_lines}/>"The guide is humming"</span>
+    }
+  </div>
+}
+
 // A screen reader only announces what's added to a status that was already there. So the status
 // stays, and each failed try adds its message afresh.
 view SoundNotice() {
   <div class="notice" role="status">
-    if game.phase == :waiting and game.silent_tries > 0 {
+    if game.phase is :waiting | :revealed and game.silent_tries > 0 {
       <p key={game.silent_tries}>
         "This browser can't play the choir's sound. Try again, or open this page in another browser."
       </p>
