@@ -41,6 +41,18 @@ pub fn Journey.random(edit rng: Rng, lift_count: Int) -> Journey {
   }
 }
 
+// Every climb that this many lifts can make is as likely as any other, so there's no good guess.
+pub fn Journey.unguessable(edit rng: Rng, opening: PitchClass, lift_count: Int) -> Journey {
+  require 1 <= lift_count <= most_lifts
+  claim result.opening == opening and result.lifts.size == lift_count
+
+  climb = rng.between(lift_count, min(3 * lift_count, highest_climb))
+  loop {
+    lifts = List.filled_by(lift_count, _ => Lift(rng.between(1, 3)))
+    if total(lifts) == climb { return Journey { opening, lifts } }
+  }
+}
+
 // How many semitones a step is above the opening key.
 pub fn Journey.height(self, step: Int) -> Int {
   require 0 <= step <= @lifts.size
