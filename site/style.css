@@ -57,6 +57,7 @@ h2 { font-size: 2.2rem; line-height: 1.1; text-wrap: balance; outline: none; }
 .actions button:not(.primary):enabled:hover { background: #ffffff1f; }
 .actions .ghost { color: var(--quiet); }
 .actions .primary { flex-basis: 100%; min-height: 3.2rem; background: var(--home); color: #2a1604; font-size: 1.05rem; font-weight: 650; }
+.one-row .primary { flex: 3 1 auto; }
 .actions .primary:enabled:hover { background: #ffd883; }
 
 @media (max-width: 56rem) and (orientation: portrait), (max-width: 40rem) {
@@ -66,7 +67,7 @@ h2 { font-size: 2.2rem; line-height: 1.1; text-wrap: balance; outline: none; }
 
   /* A finger needs all the slider that it can get. */
   main > .searching:first-child { height: max(18rem, 100svh - 19rem); }
-  .searching + .panel .eyebrow { display: none; }
+  .searching + .panel :is(.eyebrow, .best) { display: none; }
 
   .panel { gap: 0.75rem; padding: 1rem 0.3rem 0; }
   h1 { font-size: 1.25rem; }

@@ -1,14 +1,17 @@
-// The concert that's being played, and how far the listener has got.
+// The concert that's being played, and how far the listener has got with its song, or with the
+// practice song that stands in for it.
 import router
 import ./concert { Concert, Number, Outcome }
 import ./guide { Guide }
+import ./level { Level }
 import ./performance { NoSound }
 import ./pitch { Pitch }
+import ./practice
 import ./replay
 import ./saved
 import ./slide { Slide }
 import ./soloist
-import ./song { Phrase }
+import ./song { Phrase, Song }
 
 pub type Phase = waiting | listening | searching | revealed | finished
 
@@ -25,10 +28,14 @@ pub var silent_tries = 0
 // The answer to a further try at the song, while that try's result is shown.
 pub var uncounted: Pitch? = none
 
-pub live journey = @current.journey()
+pub live journey = practice.current?.journey else @current.journey()
 
 // Once a song has this, singing it again is a further try.
-live first_outcome = @current.outcome()
+live first_outcome = if practice.current is some(exercise) {
+  exercise.outcome()
+} else {
+  @current.outcome()
+}
 
 // The result that's shown. A further try hides it, and then has its own.
 pub live outcome: Outcome? = if @phase == :revealed {
@@ -47,11 +54,17 @@ fn first_phase(resumed: Concert) -> Phase {
 
 // Back can bring up a page as it was left, before its song was answered on a later visit.
 task catch_up {
-  run while not @current.answers.starts_with(saved.resume(@current.number).answers)
+  run while not practice.is_on
+    and not @current.answers.starts_with(saved.resume(@current.number).answers)
 
   leave_screen()
   @current = saved.resume(@current.number)
   @phase = first_phase(@current)
+}
+
+// The address says when practice is on, so that a reload stays there and a friend's link doesn't.
+task resume_practice {
+  if router.query("practice") is not none { start_practice() }
 }
 
 fn number_in_address() -> Number? { Number.of(try router.query("concert")?.to_int()) }
@@ -65,12 +78,20 @@ fn unanswered_concert() -> Concert {
   }
 }
 
+fn current_song() -> Song { practice.current?.song() else @current.song() }
+
 pub action listen() {
   restart if running
 
   @phase = :listening
-  guide: Guide = if @first_outcome is none { :off } else { :full }
-  await performance.perform_song(@current.song(), guide) catch NoSound(_) {
+  practice.begin_song()
+  guide = if @first_outcome is none {
+    practice.current?.level.guide else Guide.off
+  } else {
+    Guide.full
+  }
+
+  await performance.perform_song(current_song(), guide) catch NoSound(_) {
     performance.stop(0)
     @silent_tries += 1
     @phase = resting_phase()
@@ -141,7 +162,14 @@ pub fn grab_voice() {
 pub fn answer() {
   if @phase != :searching or not @has_heard_voice { return }
   given = slide.pitch_at(@journey, @slid)
-  if @first_outcome is none { answer_in_concert(given) } else { @uncounted = given }
+  if @first_outcome is not none {
+    @uncounted = given
+  } else if practice.is_on {
+    practice.answer(given)
+  } else {
+    answer_in_concert(given)
+  }
+
   @phase = :revealed
   replay_journey()
 }
@@ -162,11 +190,11 @@ action sing_again(phrases: List<Phrase>) {
   await performance.perform(phrases) catch NoSound(_) { performance.stop(performance.step) }
 }
 
-pub fn replay_journey() { sing_again(replay.journey(@current.song())) }
+pub fn replay_journey() { sing_again(replay.journey(current_song())) }
 
 pub fn audition(step: Int) {
   shown = @outcome else return
-  sing_again([replay.audition(@current.song(), step, shown.answer)])
+  sing_again([replay.audition(current_song(), step, shown.answer)])
 }
 
 pub fn hear_note(note: Pitch) {
@@ -175,9 +203,44 @@ pub fn hear_note(note: Pitch) {
 }
 
 pub fn go_on() {
+  if practice.is_on { return next_practice_song() }
   leave_screen()
   @phase = if @current.is_on_last_song() { :finished } else { :waiting }
   @current.advance()
+}
+
+pub fn start_practice() {
+  if number_in_address() is some(number) {
+    router.replace("?concert={number}&practice")
+  } else {
+    // Otherwise a reload would lose a concert that has no answers yet.
+    saved.make_own(@current.number)
+    router.replace("?practice")
+  }
+
+  next_practice_song()
+}
+
+fn next_practice_song() {
+  practice.draw_song()
+  go_to_start()
+}
+
+pub fn choose_level(level: Level) {
+  saved.choose_level(level)
+  next_practice_song()
+}
+
+pub fn leave_practice() {
+  if number_in_address() is some(number) {
+    router.replace("?concert={number}")
+  } else {
+    router.replace("?")
+  }
+
+  leave_screen()
+  practice.leave()
+  @phase = first_phase(@current)
 }
 
 pub fn new_concert() {

@@ -1,5 +1,4 @@
 import ./concert { Concert }
-import ./pitch { Pitch }
 import ./replay
 import ./sound/score { Hum, Score }
 

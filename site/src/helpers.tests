@@ -48,3 +48,10 @@ pub fn scores_played() -> List<Score> { Speakers.play.calls.map(call => call.arg
 pub fn last_score() -> Score { scores_played().last() else panic("the choir has sung") }
 
 pub fn notes_held() -> List<Pitch> { Speakers.hold.calls.map(call => call.args.pitch) }
+
+// How far the voice has to slide to reach home, by what the speakers were last given.
+pub fn way_home() -> Int {
+  entries = last_score().entries
+  (entries.first()?.lead else panic("the lead opens"))
+    - (entries.last()?.lead else panic("the lead closes"))
+}

@@ -1,6 +1,7 @@
 // Says how an answer went.
 import ./concert { Outcome }
 import ./journey { Journey }
+import ./level { Level }
 import ./pitch { semitone }
 
 // A miss of this many cents or fewer is hard to hear.
@@ -14,6 +15,10 @@ pub fn distance(cents: Int) -> Text {
 }
 
 pub fn percent(share: Int?) -> Text { share.map(it => "{it}%") else "–" }
+
+pub fn level(shown: Level) -> Text {
+  "{shown.lifts.with_noun("lift", "lifts")}, {shown.guide.label}"
+}
 
 pub fn headline(outcome: Outcome) -> Text {
   spec judged = outcome.verdict()

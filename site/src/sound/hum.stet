@@ -13,7 +13,8 @@ const volume = 0.07
 const swell = 0.08
 const fade = 0.08
 
-// It has no echo, and has faded out by its end, so nothing of it is left in the phrase that follows.
+// It has no echo, and has faded out by its end, so nothing of it is left in the phrase that
+// follows.
 pub fn sing(edit patch: Patch, hum: Hum, start: F64) {
   context = patch.context
   wave = PeriodicWave(context, imag: overtones)

@@ -76,7 +76,12 @@ pub fn Patch.silence(self) {
 }
 
 // The room that everything is heard in.
-pub type Church { pub readonly context: AudioContext, input: GainNode, limiter: DynamicsCompressorNode, noise: AudioBuffer }
+pub type Church {
+  pub readonly context: AudioContext,
+  input: GainNode,
+  limiter: DynamicsCompressorNode,
+  noise: AudioBuffer,
+}
 
 pub fn Church.new(context: AudioContext) -> Church {
   limiter = DynamicsCompressorNode(context, threshold: -8, knee: 6, ratio: 12)

@@ -8,6 +8,7 @@ import ../staircase
 import ../tally { Tally }
 import ../wording
 import ./history { HistoryChart }
+import ./practice_panel { PracticeButton }
 
 pub view Finale() {
   live outcomes = game.current.outcomes()
@@ -39,6 +40,7 @@ pub view Finale() {
     </dl>
     <div class="actions">
       <button class="primary" on.click={game.new_concert()}>"New concert"</button>
+      <PracticeButton/>
       <button on.click={await challenge(@total)}>
         <Icon name={icons.link}/>"Challenge a friend"
       </button>

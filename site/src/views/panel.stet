@@ -2,17 +2,24 @@
 import icons { Icon }
 import ../game
 import ../performance
+import ../practice
 import ../slide { notch }
 import ../song { Phrase }
+import ./practice_panel { LevelAndBest, PracticeButton, PracticeStart }
 import ./result { Result }
 
 pub view Panel() {
   <section class="panel" aria-label="What to do">
-    <p class="eyebrow">
-      "Song {game.current.position + 1} of {game.current.journeys.size} · "
-      {game.journey.lifts.size.with_noun("lift", "lifts")}
-    </p>
+    if practice.is_on {
+      <LevelAndBest/>
+    } else {
+      <p class="eyebrow">
+        "Song {game.current.position + 1} of {game.current.journeys.size} · "
+        {game.journey.lifts.size.with_noun("lift", "lifts")}
+      </p>
+    }
     match game.phase {
+      :waiting if practice.is_on => <PracticeStart/>
       :waiting => <Waiting/>
       :listening => <Listening/>
       :searching => <Searching/>
@@ -35,10 +42,11 @@ view Waiting() {
       "Let the last song go. This one has its own home note, and one more key to carry it through."
     </p>
   }
-  <div class="actions">
+  <div class="actions one-row">
     <button class="primary" autofocus on.click={game.listen()}>
       <Icon name={icons.play}/>"Hear the choir"
     </button>
+    <PracticeButton/>
   </div>
   <p class="hint">
     if game.current.position == 0 {

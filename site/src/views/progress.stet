@@ -1,8 +1,15 @@
-// A candle for each song of the concert, which is lit when its home note is found.
+// A candle for each song of the concert, which is lit when its home note is found. Practice has
+// its streak there instead.
 import ../game
+import ../practice
+import ../saved
 import ./choir { Candle }
 
 pub view Progress() {
+  if practice.is_on { <p class="streak">"Streak: {saved.standing.streak}"</p> } else { <Candles/> }
+}
+
+view Candles() {
   live found = game.current.outcomes().map(outcome => outcome.verdict().is_home())
 
   <div

@@ -3,7 +3,10 @@ import icons { Icon }
 import ../concert { Outcome }
 import ../game
 import ../pitch { Pitch, semitone }
+import ../practice
+import ../saved
 import ../wording
+import ./practice_panel { BackButton }
 
 pub view Result() {
   outcome = game.outcome else return
@@ -20,9 +23,16 @@ pub view Result() {
     <NoteButton class="last" label="Last key" note={outcome.journey.final_tonic() * semitone}/>
   </div>
   <Pull outcome={outcome}/>
+  if practice.is_on {
+    <p class="next">"Next level: " <em>{wording.level(saved.standing.level)}</em></p>
+  }
   <div class="actions">
     <button class="primary" on.click={game.go_on()}>
-      if game.current.is_on_last_song() { "See how you did" } else { "Next song" }
+      if game.current.is_on_last_song() and not practice.is_on {
+        "See how you did"
+      } else {
+        "Next song"
+      }
       <Icon name={icons.arrow_right}/>
     </button>
     if not outcome.verdict().is_home() {
@@ -31,6 +41,7 @@ pub view Result() {
     <button on.click={game.replay_journey()}>
       <Icon name={icons.rotate_ccw}/>"Replay the journey"
     </button>
+    if practice.is_on { <BackButton/> }
   </div>
   <p class="hint">
     "Press any step to hear your note in that key. "
