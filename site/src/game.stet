@@ -67,6 +67,19 @@ task resume_practice {
   if router.query("practice") is not none { start_practice() }
 }
 
+task follow_other_tabs {
+  run while @phase == :waiting and practice.is_stale
+
+  practice.draw_song()
+}
+
+// A song that the browser couldn't play doesn't take the place of the last one heard.
+task note_song_heard {
+  run while @phase == :listening and performance.has_sounded
+
+  practice.note_heard()
+}
+
 fn number_in_address() -> Number? { Number.of(try router.query("concert")?.to_int()) }
 
 fn random_number() -> Number { 1 + Random.below(concert.last_number) }
@@ -84,7 +97,7 @@ pub action listen() {
   restart if running
 
   @phase = :listening
-  practice.begin_song()
+  practice.note_begun()
   guide = if @first_outcome is none {
     practice.current?.level.guide else Guide.off
   } else {

@@ -71,6 +71,11 @@ pub fn Standing.choose(edit self, level: Level) {
   @level = level
 }
 
+pub fn Standing.at(take self, level: Level) -> Standing {
+  @choose(level)
+  self
+}
+
 spec fn Level.rises_to(self, next: Level) -> Bool {
   if @guide == :off and @lifts == 5 { return next == self }
   (@guide, next.guide, next.lifts - @lifts) is (:full, :part, 0)

@@ -18,6 +18,9 @@ pub var phrase: Phrase? = none
 pub var syllable_index = 0
 pub var is_held_up = false
 
+// Whether the speakers have reached the first note of what's being sung.
+pub var has_sounded = false
+
 // The choir stays on a step after it has stopped singing.
 pub var step = 0
 
@@ -68,6 +71,7 @@ fn reach(due: Duration, began: MonotonicTime) {
     played = Speakers.progress(now - began) else fail NoSound {}
     if last_played != played { moved_at = now }
     last_played = played
+    @has_sounded = played >= score.lead_in
     @is_held_up = now - moved_at >= patience
     if played >= due { return }
     await sleep((due - played).clamp(shortest_wait, longest_wait))
@@ -78,5 +82,6 @@ pub fn stop(on_step: Int) {
   Speakers.hush()
   @phrase = none
   @is_held_up = false
+  @has_sounded = false
   @step = on_step
 }

@@ -1,5 +1,7 @@
 import test_tabs { BrowserTab, css, open_tab, wait }
-import ./helpers { answer_with, humming, known_concert, play_song, play_try, try_again, voice }
+import ./helpers {
+  answer_with, humming, known_concert, last_score, play_song, play_try, try_again, voice,
+}
 import ./pitch { Pitch }
 
 const stall = 7s
@@ -198,4 +200,33 @@ test "the guide isn't shown humming while a try is held up"
   expect announced(tab) == [waiting] and not tab.is_visible(humming)
   wait(4s)
   expect announced(tab) == [] and tab.is_visible(humming)
+}
+
+test "a practice song that's held up or refused says so, and keeps its song and its level"
+    with Speakers = TroubledSpeakers { stall_at: 0s, refused: [1] } {
+  tab = open_tab(known_concert)
+  tab.click("Practice")
+  tab.type("Guide", "Off")
+  tab.click("Hear the choir")
+  refused = last_score()
+  expect announced(tab) == [refusal] and tab.is_visible("Practice · 1 lift, Off")
+  tab.click("Hear the choir")
+  wait(4s)
+  expect announced(tab) == [waiting] and last_score() == refused
+}
+
+test "practice songs that couldn't be played don't let the last one heard come round again"
+    with Speakers = TroubledSpeakers { refused: List.filled_by(40, i => i + 2) } {
+  set_time_limit(2m)
+  tab = open_tab(known_concert)
+  tab.click("Practice")
+  tab.click("Hear the choir")
+  heard = last_score().entries[0].lead
+  wait(1s)
+  tab.click("Stop")
+  for turn in 0..40 {
+    tab.type("Guide", ["Off", "Part"][turn % 2])
+    tab.click("Hear the choir")
+    expect announced(tab) == [refusal] and last_score().entries[0].lead != heard
+  }
 }

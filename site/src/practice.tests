@@ -20,7 +20,7 @@ fn choose(tab: BrowserTab, lifts: Str, guide: Str) {
   tab.type("Guide", guide)
 }
 
-fn standing(tab: BrowserTab) -> Text {
+fn shown(tab: BrowserTab) -> Text {
   (tab.texts(css(".eyebrow")) + tab.texts(css(".streak")) + tab.texts(css(".best"))).join(" | ")
 }
 
@@ -39,13 +39,13 @@ fn play(tab: BrowserTab, answers: Str) -> Text {
     expect promised == [(tab.texts(css(".eyebrow"))[0]).replace("Practice ·", "Next level:")]
   }
 
-  standing(tab)
+  shown(tab)
 }
 
 test "the level follows the answers, and the history has none of them" {
   set_time_limit(3m)
   tab = in_practice()
-  expect standing(tab) == "Practice · 1 lift, Full | Streak: 0" and tab.count(css(".candles")) == 0
+  expect shown(tab) == "Practice · 1 lift, Full | Streak: 0" and tab.count(css(".candles")) == 0
   expect play(tab, "++") == "Practice · 1 lift, Part | Streak: 0"
   expect play(tab, "++") == "Practice · 1 lift, Off | Streak: 0"
   expect play(tab, "++") == "Practice · 2 lifts, Part | Streak: 0 | Best with no guide: 1 lift"
@@ -70,7 +70,7 @@ test "a chosen level clears the streak, and a reload keeps the level, the streak
   tab.type("Lifts", "3 lifts")
   expect play(tab, "+") == "Practice · 3 lifts, Part | Streak: 1 | {best}"
   tab.reload()
-  expect standing(tab) == "Practice · 3 lifts, Part | Streak: 1 | {best}"
+  expect shown(tab) == "Practice · 3 lifts, Part | Streak: 1 | {best}"
   expect tab.is_focused("Hear the choir")
     and tab.value("Lifts") == "3"
     and tab.value("Guide") == "part"
@@ -82,10 +82,10 @@ test "the history decides the level at the first visit, and only then" {
   tallies = `[1,{"songs":4,"found":3}],[2,{"songs":4,"found":2}],[3,{"songs":4,"found":1}]`
   tab.store(:local, "history", `{"by_lifts":[` + tallies + `]}`)
   tab.click("Practice")
-  expect standing(tab) == "Practice · 3 lifts, Full | Streak: 0" and tab.count(css(".stair")) == 4
+  expect shown(tab) == "Practice · 3 lifts, Full | Streak: 0" and tab.count(css(".stair")) == 4
   tab.store(:local, "history", none)
   tab.reload()
-  expect standing(tab) == "Practice · 3 lifts, Full | Streak: 0"
+  expect shown(tab) == "Practice · 3 lifts, Full | Streak: 0"
 }
 
 test "a concert's answers and tries leave practice where it was" {
@@ -97,7 +97,7 @@ test "a concert's answers and tries leave practice where it was" {
   expect not tab.is_visible(back) and tab.count(css(".next")) == 0
   tab.click("Next song")
   tab.click("Practice")
-  expect standing(tab) == "Practice · 1 lift, Full | Streak: 1"
+  expect shown(tab) == "Practice · 1 lift, Full | Streak: 1"
 }
 
 // The first chorus begins at 6.32 seconds, and the fourth at 30.8.
@@ -124,7 +124,7 @@ test "Off never hums, and the tries after its miss move nothing" {
   expect sung.hum() is none
   give(tab, '-')
   for answer in "-+".chars {
-    expect standing(tab) == "Practice · 3 lifts, Part | Streak: 0"
+    expect shown(tab) == "Practice · 3 lifts, Part | Streak: 0"
     tab.click(try_again)
     expect last_score().entries.map(it => it.parts) == sung.entries.map(it => it.parts)
     expect last_score().hum()?.to == 36.92
@@ -136,7 +136,7 @@ test "Off never hums, and the tries after its miss move nothing" {
 
   expect not tab.is_visible(try_again) and tab.is_visible(back)
   tab.click("Next song")
-  expect standing(tab) == "Practice · 3 lifts, Part | Streak: 0"
+  expect shown(tab) == "Practice · 3 lifts, Part | Streak: 0"
 }
 
 test "stopping keeps the song, and a new level or a reload doesn't" {
@@ -211,7 +211,54 @@ test "practice goes on if what's saved is damaged, and there's no room to save m
   tab.store(:local, "standing", `{"level":{"lifts":6,"guide":"off"},"streak":2}`)
   tab.set_storage_full(true)
   tab.click("Practice")
-  expect standing(tab) == "Practice · 1 lift, Full | Streak: 0"
+  expect shown(tab) == "Practice · 1 lift, Full | Streak: 0"
   choose(tab, "2 lifts", "Off")
   expect play(tab, "++") == "Practice · 3 lifts, Part | Streak: 0 | Best with no guide: 2 lifts"
+}
+
+test "a first screen follows the level that another tab chooses" {
+  (tab, other) = (in_practice(), in_practice())
+  choose(other, "4 lifts", "Off")
+  expect shown(tab) == "Practice · 4 lifts, Off | Streak: 0" and tab.count(css(".stair")) == 5
+  expect play(tab, "+") == "Practice · 4 lifts, Off | Streak: 1"
+  expect play(other, "+") == "Practice · 5 lifts, Part | Streak: 0 | Best with no guide: 4 lifts"
+  expect shown(tab) == shown(other) and tab.count(css(".stair")) == 6
+}
+
+test "an answer that comes after another tab's change wins, but the best doesn't fall" {
+  set_time_limit(2m)
+  best = "Best with no guide: 5 lifts"
+  (tab, other) = (in_practice(), in_practice())
+  choose(tab, "2 lifts", "Off")
+  hear_song(tab)
+  home = way_home()
+  choose(other, "5 lifts", "Off")
+  expect play(other, "+++") == "Practice · 5 lifts, Off | Streak: 1 | {best}"
+  expect shown(tab) == "Practice · 2 lifts, Off | Streak: 0 | {best}"
+  answer_with(tab, home)
+  expect shown(other) == "Practice · 2 lifts, Off | Streak: 1 | {best}"
+  expect play(other, "+") == "Practice · 3 lifts, Part | Streak: 0 | {best}"
+  expect tab.texts(css(".next")) == ["Next level: 3 lifts, Part"]
+}
+
+test "a tab that hasn't heard of another's best doesn't lower it" {
+  tab = in_practice()
+  hear_song(tab)
+  tab.store(:local, "standing", `{"level":{"lifts":5,"guide":"off"},"best":5}`, is_heard: false)
+  give(tab, '-')
+  tab.reload()
+  expect shown(tab) == "Practice · 1 lift, Full | Streak: 0 | Best with no guide: 5 lifts"
+}
+
+test "no two songs running have the same home, from one tab or the other" {
+  set_time_limit(3m)
+  tabs = [in_practice(), in_practice()]
+  var before: Pitch? = none
+  for turn in 0..60 {
+    tab = tabs[turn % 2]
+    tab.click("Hear the choir")
+    expect last_score().entries[0].lead != before
+    before = last_score().entries[0].lead
+    tab.reload()
+  }
 }

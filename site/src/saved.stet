@@ -37,7 +37,7 @@ pub live has_standing = @standing_slot.found is not none
 pub live recent_homes = @homes_slot.value
 
 pub fn keep_standing() {
-  @standing_slot.change(it => {})
+  @standing_slot.change(_ => {})
 }
 
 pub fn choose_level(level: Level) { @standing_slot.change(it => it.choose(level)) }
@@ -48,3 +48,5 @@ pub fn count_practice(answered: Exercise) {
 }
 
 pub fn keep_begun(home: PitchClass) { @homes_slot.change(it => it.begun = home) }
+
+pub fn keep_heard(home: PitchClass) { @homes_slot.change(it => it.heard = home) }

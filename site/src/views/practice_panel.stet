@@ -5,7 +5,6 @@ import ../guide { Guide }
 import ../journey { most_lifts }
 import ../level { Level }
 import ../practice
-import ../saved
 import ../wording
 
 pub view PracticeButton() {
@@ -19,8 +18,8 @@ pub view BackButton() {
 }
 
 pub view LevelAndBest() {
-  <p class="eyebrow">"Practice · {wording.level(saved.standing.level)}"</p>
-  if saved.standing.best is some(best) {
+  <p class="eyebrow">"Practice · {wording.level(practice.standing.level)}"</p>
+  if practice.standing.best is some(best) {
     <p class="best">"Best with no guide: {best.with_noun("lift", "lifts")}"</p>
   }
 }
@@ -32,7 +31,7 @@ table promise(guide: Guide) -> Str {
 }
 
 pub view PracticeStart() {
-  live chosen = saved.standing.level
+  live chosen = practice.standing.level
 
   <h2>"Train your ear."</h2>
   <p>{promise(@chosen.guide)} " Find it twice in a row to move up."</p>

@@ -2,11 +2,10 @@
 // its streak there instead.
 import ../game
 import ../practice
-import ../saved
 import ./choir { Candle }
 
 pub view Progress() {
-  if practice.is_on { <p class="streak">"Streak: {saved.standing.streak}"</p> } else { <Candles/> }
+  if practice.is_on { <p class="streak">"Streak: {practice.standing.streak}"</p> } else { <Candles/> }
 }
 
 view Candles() {

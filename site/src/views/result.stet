@@ -4,7 +4,6 @@ import ../concert { Outcome }
 import ../game
 import ../pitch { Pitch, semitone }
 import ../practice
-import ../saved
 import ../wording
 import ./practice_panel { BackButton }
 
@@ -24,7 +23,7 @@ pub view Result() {
   </div>
   <Pull outcome={outcome}/>
   if practice.is_on {
-    <p class="next">"Next level: " <em>{wording.level(saved.standing.level)}</em></p>
+    <p class="next">"Next level: " <em>{wording.level(practice.standing.level)}</em></p>
   }
   <div class="actions">
     <button class="primary" on.click={game.go_on()}>
