@@ -262,3 +262,70 @@ test "no two songs running have the same home, from one tab or the other" {
     tab.reload()
   }
 }
+
+fn tab_to(tab: BrowserTab, label: Str) {
+  for _ in 0..12 {
+    if tab.is_focused(label) { return }
+    tab.press("tab")
+  }
+
+  expect tab.is_focused(label)
+}
+
+fn press_by_keys(tab: BrowserTab, label: Str) {
+  tab_to(tab, label)
+  tab.press("enter")
+}
+
+test "practice and its tries can be played by keyboard" {
+  set_time_limit(3m)
+  tab = open_tab(known_concert)
+  press_by_keys(tab, "Practice")
+  expect tab.is_focused("Hear the choir")
+  for field in ["Guide", "Lifts"] {
+    tab.press("shift+tab")
+    tab.press("down")
+    expect tab.is_focused(field)
+  }
+
+  expect shown(tab) == "Practice · 2 lifts, Part | Streak: 0"
+  for start in ["Hear the choir", try_again] {
+    press_by_keys(tab, start)
+    wait(35s)
+    for key in ["space", "enter"] { tab.press(key) }
+    expect tab.is_focused(css("h2", text: "The last chorus got you."))
+  }
+
+  press_by_keys(tab, back)
+  expect tab.is_visible("Song 1 of 5 · 1 lift") and tab.is_focused("Hear the choir")
+}
+
+fn is_on_phone(tab: BrowserTab, label: Str) -> Bool {
+  box = tab.bounding_box(label)
+  box.y >= 0.0 and box.y + box.height <= 800.0 and not tab.overflows_horizontally(css("html"))
+}
+
+test "on a phone, the ways to start, in and out all show without scrolling" {
+  set_time_limit(3m)
+  tab = open_tab(known_concert)
+  tab.resize(390, 800)
+  tab.store(:local, "standing", `{"level":{"lifts":5,"guide":"part"},"best":5}`)
+  for answers in ["0,0,0,0,0", "0", ""] {
+    tab.store(:session, "bookmark", "\{\"number\":3,\"answers\":[{answers}]}")
+    tab.visit(known_concert)
+    expect is_on_phone(tab, "Practice") and tab.bounding_box(css("h1")).y >= 0.0
+    expect is_on_phone(tab, if answers.size > 1 { "New concert" } else { "Hear the choir" })
+  }
+
+  tab.double_click("Practice")
+  expect is_on_phone(tab, "Hear the choir") and is_on_phone(tab, back)
+  tab.resize(340, 700)
+  expect not tab.overflows_horizontally(css("html"))
+}
+
+test "clicking about in practice breaks nothing" {
+  set_time_limit(3m)
+  tab = in_practice()
+  play_song(tab, 0)
+  tab.run_random_steps(40)
+}

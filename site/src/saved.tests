@@ -125,6 +125,26 @@ test "wherever a page was left, it catches up with the saved answers just as a r
   expect shown == tab.screen()
 }
 
+test "a page that Back brings up in practice carries on, and catches up when it's left" {
+  tab = open_tab(known_concert)
+  tab.click("Practice")
+  tab.click("Hear the choir")
+  come_back_to(tab, `{"number":3,"answers":[5700]}`)
+  wait(30s)
+  helpers.answer_with(tab, 0)
+  tab.click("Back to the concert")
+  expect tab.is_visible("Song 2 of 5 · 2 lifts")
+}
+
+test "a page that Back brings up in a try doesn't carry it over to a later song" {
+  tab = open_tab(known_concert)
+  play_song(tab, 0)
+  helpers.play_try(tab, 0)
+  come_back_to(tab, `{"number":3,"answers":[5700,5300]}`)
+  play_song(tab, -400)
+  expect tab.is_visible("Right on the note.") and not tab.is_visible("Not counted")
+}
+
 test "another tab has its own answers, and leaves this one's alone" {
   (tab, other) = (open_tab(known_concert), open_tab(known_concert))
   play_song(tab, 0)
