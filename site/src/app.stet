@@ -1,10 +1,14 @@
 import widgets/toasts
+import ./bookmark { Bookmark }
 import ./concert { Concert }
 import ./game
+import ./level { Standing }
 import ./performance
+import ./practice
 import ./saved
 import ./soloist
 import ./sound/speakers { Speakers, WebAudio }
+import ./tally { History }
 import ./views/finale { Finale }
 import ./views/panel { Panel }
 import ./views/progress { Progress }
@@ -21,6 +25,21 @@ claim before game.ask_for_home() { performance.perform_song returned _ }
 
 // A concert is only ever opened with the answers that this tab has saved for it.
 claim never uses Concert.new except [saved.resume]
+
+// Neither practice nor a further try gives a concert an answer, or adds to the history.
+claim before game.answer_in_concert(_) {
+  practice.current is none and game.current.outcome() is none
+}
+
+claim never uses Concert.answer except [game.answer_in_concert, saved.resume]
+claim never uses Bookmark.keep except [game.answer_in_concert]
+claim never uses History.add except [game.answer_in_concert]
+
+// Of all answers, only a practice song's first moves the level, the streak or the best.
+claim before practice.answer(_) { practice.current is some(sung) and sung.first_answer is none }
+claim before saved.count_practice(answered) { practice.current == answered }
+claim never uses saved.count_practice except [practice.answer]
+claim never uses Standing.count except [saved.count_practice]
 
 view Page() {
   <div class="page dark">

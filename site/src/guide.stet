@@ -36,6 +36,10 @@ pub fn Guide.join(self, song: Song) -> List<Phrase> {
       or (phrase.guide == song.phrases[0].syllables[0].lead and phrase.section != :amen)
   }
 
+  prove every i in 1..song.phrases.size - 1 {
+    song.phrases[i].section is :chorus | :turn and song.phrases[i].step == (i - 1) / 2
+  }
+
   song.phrases.map(phrase => {
     is_heard = @accompanies(phrase, song.journey.lifts.size)
     Phrase { ..phrase, guide: if is_heard { song.journey.home() * semitone } else { none } }

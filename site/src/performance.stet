@@ -32,25 +32,43 @@ pub fn perform_song(song: Song, guide: Guide) {
     played.sings(song.phrases) and played.asks_for(song.journey)
   }
 
+  claim before Speakers.play(played) { played.only_guides_home(song.journey) }
+
+  // Nothing is left humming when home is asked for.
+  claim after Speakers.play(_) returned _ { fails or Speakers.hush called }
+
   // A song only counts as sung on the speakers' own word.
   claim if succeeds { last Speakers.progress returned some(_) }
 
-  await perform(guide.join(song))
+  guided = guide.join(song)
+  prove score.is_guided(guided, song)
+  await perform(guided)
 }
 
 // Sings the phrases, and returns when they're over. After a failure, the caller has to `stop`.
 pub fn perform(phrases: List<Phrase>) {
-  claim before Speakers.play(played) { played.sings(phrases) }
+  claim before Speakers.play(played) { played.sings(phrases) and played.hums(phrases) }
   claim Speakers.play.calls.size == 1
+  claim if succeeds and phrases.any(phrase => phrase.syllables.size > 0) {
+    last Speakers.progress returned some(_)
+  }
 
   Speakers.play(Score.of(phrases))
 
   began = Clock.monotonic()
   var due = score.lead_in
-  for current in phrases {
+  for done, current in phrases {
+    invariant if phrases[..done].any(phrase => phrase.syllables.size > 0) {
+      last Speakers.progress returned some(_)
+    }
+
     @phrase = current
     @step = current.step
     for index, sung in current.syllables {
+      invariant if index > 0 or phrases[..done].any(phrase => phrase.syllables.size > 0) {
+        last Speakers.progress returned some(_)
+      }
+
       @syllable_index = index
       due = due + tick * sung.ticks
       await reach(due, began)

@@ -85,7 +85,8 @@ spec fn turns_into(phrase: Phrase, journey: Journey, step: Int) -> Bool {
 
 // Between its unison and its first chorus, a song stays in its first key.
 spec fn stays_home(phrase: Phrase, journey: Journey) -> Bool {
-  phrase.step == 0
+  phrase.section == :call
+    and phrase.step == 0
     and every i in 1..phrase.syllables.size { phrase.syllables[i].is_in_key(journey, 0) }
 }
 

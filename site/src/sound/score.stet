@@ -84,6 +84,60 @@ pub proof fn a_song_asks_for_its_home_note(score: Score, song: Song) {
   ends_are_kept(song.phrases)
 }
 
+spec fn guides_of(phrases: [Phrase]) -> [Pitch?] {
+  phrases.flat_map(phrase => phrase.syllables.map(_ => phrase.guide))
+}
+
+// Each syllable has the guide of its phrase.
+pub spec fn Score.hums(self, phrases: [Phrase]) -> Bool {
+  @entries.map(entry => entry.guide) == guides_of(phrases)
+}
+
+// The guide has no note but home, and is silent in the last two chords.
+pub spec fn Score.only_guides_home(self, journey: Journey) -> Bool {
+  every i, entry in @entries {
+    entry.guide is none or (entry.guide == 100 * journey.home() and i < @entries.size - 2)
+  }
+}
+
+// The same syllables are sung, and the guide only adds home, before the amen.
+pub spec fn is_guided(phrases: [Phrase], song: Song) -> Bool {
+  phrases.size == song.phrases.size
+    and phrases[phrases.size - 1].guide is none
+    and every i, phrase in phrases {
+      phrase.syllables == song.phrases[i].syllables
+        and (phrase.guide is none or phrase.guide == 100 * song.journey.home())
+    }
+}
+
+pub proof fn a_guide_only_adds_home(score: Score, phrases: [Phrase], song: Song) {
+  about score.hums(phrases), is_guided(phrases, song)
+  claim if score.sings(phrases) and score.hums(phrases) and is_guided(phrases, song) {
+    score.sings(song.phrases) and score.only_guides_home(song.journey)
+  }
+
+  if not is_guided(phrases, song) { return }
+  last = phrases.size - 1
+  same_syllables(phrases, song.phrases)
+  guides_are_kept(phrases[..last], 100 * song.journey.home())
+  prove guides_of(phrases) == guides_of(phrases[..last]) + [none, none]
+}
+
+proof fn same_syllables(phrases: [Phrase], others: [Phrase]) {
+  require phrases.size == others.size
+  require every i, phrase in phrases { phrase.syllables == others[i].syllables }
+  claim syllables_of(phrases) == syllables_of(others)
+
+  if phrases.size > 0 { same_syllables(phrases[1..], others[1..]) }
+}
+
+proof fn guides_are_kept(phrases: [Phrase], home: Int) {
+  require phrases.all(phrase => phrase.guide is none or phrase.guide == home)
+  claim guides_of(phrases).all(guide => guide is none or guide == home)
+
+  if phrases.size > 0 { guides_are_kept(phrases[1..], home) }
+}
+
 proof fn ends_are_kept(phrases: [Phrase]) {
   require phrases.size > 0
   claim syllables_of(phrases) == phrases[0].syllables + syllables_of(phrases[1..])
@@ -109,13 +163,15 @@ fn Entry.of(syllable: Syllable, guide: Pitch?, start: Int) -> Entry {
 }
 
 pub fn Score.of(phrases: [Phrase]) -> Score {
-  claim result.sings(phrases)
+  claim result.sings(phrases) and result.hums(phrases)
 
   var score = Score {}, ticks = 0
   for done, phrase in phrases {
     if phrase.section is :chorus | :turn { score.keep_time(phrase, ticks) }
     for at, syllable in phrase.syllables {
       invariant are_sung(score.entries, syllables_of(phrases[..done]) + phrase.syllables[..at])
+      invariant score.entries.map(entry => entry.guide)
+        == guides_of(phrases[..done]) + phrase.syllables[..at].map(_ => phrase.guide)
 
       score.entries.push(Entry.of(syllable, phrase.guide, ticks))
       ticks += syllable.ticks
@@ -129,6 +185,9 @@ pub data Hum { pitch: Pitch, from: F64, to: F64 }
 
 // The guide holds its note in one breath, through all of the syllables that have it.
 pub fn Score.hum(self) -> Hum? {
+  claim (result is none) == @entries.all(entry => entry.guide is none)
+  claim if result is some(hum) { @entries.any(entry => entry.guide == hum.pitch) }
+
   guided = @entries.filter(entry => entry.guide is not none)
   (first, last) = (try guided.first(), try guided.last())
   Hum { pitch: try first.guide, from: first.from, to: last.to }

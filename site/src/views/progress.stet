@@ -5,7 +5,11 @@ import ../practice
 import ./choir { Candle }
 
 pub view Progress() {
-  if practice.is_on { <p class="streak">"Streak: {practice.standing.streak}"</p> } else { <Candles/> }
+  if practice.is_on {
+    <p class="streak">"Streak: {practice.standing.streak}"</p>
+  } else {
+    <Candles/>
+  }
 }
 
 view Candles() {
