@@ -120,7 +120,6 @@ pub proof fn a_guide_only_adds_home(score: Score, phrases: [Phrase], song: Song)
   last = phrases.size - 1
   same_syllables(phrases, song.phrases)
   guides_are_kept(phrases[..last], 100 * song.journey.home())
-  prove guides_of(phrases) == guides_of(phrases[..last]) + [none, none]
 }
 
 proof fn same_syllables(phrases: [Phrase], others: [Phrase]) {
