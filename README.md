@@ -32,6 +32,15 @@ These must always hold:
 - Of all answers, only a practice song's first moves the level, streak or best.
 - The guide only ever sings home, and never in the amen or while home is asked for.
 
+Where the ticket left a choice:
+
+- The level and streak that are shown move as soon as a song is answered. A try is always sung with Full, whatever level is shown.
+- "Lost it? Start this song again", in a try, starts that try again at once, since a try has no first screen.
+- Practice is in the address, as `?practice`, so a reload stays there but a friend's link opens its concert. Going back to the concert and returning draws a new song.
+- A first screen follows another tab's change of level, with a new song. A song that's under way keeps its own level, and its answer is then the latest change, which moves on from that level. A streak only carries over at the same level.
+- A new song also avoids the home of the last one that was begun, even if that never sounded.
+- The guide has no echo, and its overtones are all octaves. It isn't shown humming while the page is waiting for sound.
+
 ## Choices that the brief left open
 
 - An answer is home if it's less than 50 cents, or half a semitone, from the home note in any octave.
@@ -40,9 +49,9 @@ These must always hold:
 - Both chords of the amen leave out the home note. Choruses and turns may pass through it. The amen goes from IV to I, or from ♭VI after a climb of three or seven, when IV would have the home note. In the closing chord, a second or a sixth stands in for it. Other notes' overtones would bring it back, so the synthesizer also filters it out of the whole amen.
 - The chart shows every amen as ? and I, since its chords' true names would give the climb away.
 - A song can be started again before it's answered, but not paused or skipped. If the browser holds up the sound, as when you leave the page and come back, the page waits for it. After three seconds it says "Waiting for sound…". A replay waits too, but says nothing.
-- If the browser has no Web Audio, or refuses to open or start it, the page says so on the song's first screen, and asks for no answer. Each press tries again.
+- If the browser has no Web Audio, or refuses to open or start it, the page says so on the song's first screen, or on the result that a try began from, and asks for no answer. Each press tries again.
 - Answers belong to the tab, so that two people who share a browser can take the same challenge. Closing a tab loses its unfinished concert, and a second tab can answer the same songs again, which the history counts twice.
-- The plain address opens the tab's own concert, which is the first that it played. Playing a friend's link doesn't change that, but **New concert** does.
+- The plain address opens the tab's own concert, which is the first that it played, or left for practice at that address. Playing a friend's link doesn't change that, but **New concert** does.
 
 ## What's proved
 
@@ -59,6 +68,8 @@ These must always hold:
 
 - Every score that the page plays has exactly the notes that were written, for the same voices and in the same order. So the ranges, the opening note and the amen's notes hold for the score too.
 - A song only ends in "Where was home?" if the speakers last reported that they were playing it. That their report is true, and that nothing else brings up the question, are only tested.
+- In a song's score, the guide changes nobody else's notes, has no note but home, and has none in the amen. The speakers are told to hush before home is asked for.
+- The guide is written into just the phrases that its setting calls for. That the page picks the right setting, and that a replay has no guide, are only tested.
 - The sliding voice asks the speakers for the very pitch that it's given.
 
 These stop at the Speakers port. They don't cover when each note sounds, or the sound that Web Audio makes of it.
@@ -79,8 +90,19 @@ These stop at the Speakers port. They don't cover when each note sounds, or the 
 
 This rule stops at the tab. In another tab or browser the same songs can be answered again, and the history counts each try that's made in its browser. They can be answered again after a reload too, if the tab's storage was full, cleared or damaged.
 
+**Practice and further tries**
+
+- A concert and its history only take a new answer when practice is off and the song has no answer yet.
+- The only answer that's counted toward the level, streak and best is the first to a practice song.
+- Counting a find or a miss moves those three exactly as listed above, and choosing another level clears the streak. A miss never adds a lift or leaves the guide off. Neither counting nor choosing ever lowers the best.
+- The first level is the one that the history calls for.
+- A practice song has its level's number of lifts, and its home isn't that of the song that's recorded as last heard. Keeping that record is only tested.
+
 ## What's only tested
 
+- That each practice answer is counted, as the find or miss that it was, and that the browser keeps the level, streak and best across reloads and tabs. A browser has no lock on its storage, so if two tabs save within a few milliseconds, one change can be lost.
+- That practice's climbs are equally likely, over 10,000 songs for each number of lifts.
+- That a try is the same song, that "Back to the concert" returns to where it was left, and that the guide is shown for just the time that it hums.
 - That the page plays the song that it then judges, and judges the note that the slider sang.
 - That a concert's number keeps its songs. site/src/concert.tests pins the keys and lifts of all 99,999 concerts, and every note of all five songs in a thousand of them.
 - That the page saves its record of answers and reads it back, and adds each new answer to the history. If Back brings up a page from before its song was answered, it catches up with that record.
@@ -88,12 +110,13 @@ This rule stops at the tab. In another tab or browser the same songs can be answ
 - The synthesizer, in the built page:
   - test/voices.mjs checks the notes that each singer and organ pipe is given in one song.
   - test/sound.mjs records that song. It checks the opening note, the home chord and the closing chord, that nothing clips, and that the sliding voice is within five cents of where it's put.
+  - test/guide.mjs records one try, whole and with the guide and the choir apart. The guide has to hold middle C from the first chorus to the amen, leave no echo, and end at Stop. In each chord of the last chorus it has under half the choir's power, and C has at least 5% of the whole. In the amen C has under 2%, and nothing clips.
   - test/silent.mjs checks that the page says when Web Audio is missing, refused or closed, and that the next press plays the song.
   - test/stalled.mjs checks that the page waits while the sound is held up, and says so.
   - test/closing.mjs records an amen after each of the eleven climbs, with the organ and the last chorus's echo. In each chord, the home note has to have under 2% of the power from E2 to C7. The first chord's notes all have to be heard, and the closing chord's have to be the three loudest. slow/every_closing.mjs does that from all twelve keys, and is run by hand. The most that it has found is 0.7%.
 - What the page shows and does: the staircase's shape, the other words, that the amen's screen reads the same after every climb, when the sound's two messages come and go, the averages, the history, the slider and interrupted gestures. Both messages are in a status region for screen readers, but haven't been tried with one.
 
-Saved answers, and the number in a link, are checked for range each time that they're read.
+Saved answers, the saved level, and the number in a link, are checked for range each time that they're read.
 
 ## The code
 
@@ -101,10 +124,10 @@ It's all in site/src.
 
 | Files | Job |
 |-|-|
-| pitch, journey, slide, verdict, concert, bookmark, tally | The rules of the game |
-| chord, chart, voicing, song, replay | The arranger |
+| pitch, journey, slide, verdict, concert, bookmark, tally, level, exercise | The rules of the game |
+| chord, chart, voicing, song, guide, replay | The arranger |
 | staircase, wording | What to draw and say |
-| game, performance, soloist, saved | The page's state |
+| game, practice, performance, soloist, saved | The page's state |
 | sound/ | The synthesizer, which uses Web Audio and no samples |
 | views/ | The markup, with each file's styles beside it |
 
