@@ -21,8 +21,8 @@ pub view Stage() {
     </div>
     if @revealed is some(revealed) { <Gauge picture={revealed}/> }
     <Lyrics/>
-    <GuideSign/>
     <SoundNotice/>
+    <GuideSign/>
     if game.phase == :searching { <VoiceSlider/> }
   </div>
 }
