@@ -106,8 +106,10 @@ function powerAt(stretch, hertz) {
 }
 
 // The power within half a semitone of a note, and how many cents sharp it is on average.
-export function measure(samples, from, note, seconds = 1) {
-  const center = 440 * 2 ** ((note - 69) / 12), stretch = tapered(samples, from, seconds)
+export const measure = (samples, from, note) => measureIn(tapered(samples, from, 1), note)
+
+function measureIn(stretch, note) {
+  const center = 440 * 2 ** ((note - 69) / 12)
   let power = 0, moment = 0
   for (let hertz = Math.ceil(center / 1.029); hertz <= center * 1.029; hertz++) {
     const share = powerAt(stretch, hertz)
@@ -121,9 +123,9 @@ export const names = ["C", "Db", "D", "Eb", "E", "F", "Gb", "G", "Ab", "A", "Bb"
 
 // Each note's share of the power, from E2 up to `highest`, with its octaves added together.
 export function shares(samples, from, highest, seconds = 1) {
-  const powers = names.map(() => 0)
+  const powers = names.map(() => 0), stretch = tapered(samples, from, seconds)
   for (let note = 40; note <= highest; note++) {
-    powers[note % 12] += measure(samples, from, note, seconds).power
+    powers[note % 12] += measureIn(stretch, note).power
   }
   const total = powers.reduce((a, b) => a + b)
   return powers.map(power => power / total)
