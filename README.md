@@ -41,6 +41,27 @@ Where the ticket left a choice:
 - A new song also avoids the home of the last one that was begun, even if that never sounded.
 - The guide has no echo, and its overtones are all octaves. It isn't shown humming while the page is waiting for sound.
 
+## Holding the last chord
+
+**Hold the last chord** is a switch on the "Where was home?" screen, in concerts, practice and further tries. It starts off, and stays as it was set until the page is reloaded.
+
+- With it on, the choir softly holds the song's closing chord under the sliding voice. The chord begins and stops with her, and doesn't move or start over as she slides.
+- Switching while she sings brings the chord in or takes it out at once, and she carries on. Switching while she's silent makes no sound, and doesn't count as hearing her.
+- Answering, or starting the song again, ends the chord. The result's "Home", "Yours" and "Last key" are sung alone.
+- After a click on the switch, the arrow keys, Space and Enter work the slider.
+
+These must always hold:
+
+- The switch never changes the voice's pitch, or how an answer is judged or counted.
+- The held chord only sounds with the sliding voice, while the switch is on and home is being asked for.
+- The held chord leaves out the answer, as the closing chord does.
+
+Where the ticket left a choice:
+
+- After a climb of five or eight, the last key's plain chord has the home note in it. So the choir holds the chord that the song really ended on, where a sixth or a second stands in for home. Home is filtered out of the chord's overtones too, but never out of the voice, who would otherwise dip as she passed it.
+- The four parts keep the notes and the vowel that they ended on, without the organ. They're in the same room as the voice, so their echo dies away as hers does.
+- Switching doesn't give the voice a new breath, so she stops when she would have.
+
 ## Choices that the brief left open
 
 - An answer is home if it's less than 50 cents, or half a semitone, from the home note in any octave.
