@@ -192,6 +192,17 @@ pub fn Score.hum(self) -> Hum? {
   Hum { pitch: try first.guide, from: first.from, to: last.to }
 }
 
+// What the choir holds under the sliding voice. Its parts go from bass to soprano.
+pub data HeldChord { parts: List<Pitch>, vowel: Vowel, muted: PitchClass? }
+
+// It's the chord that the song ended on, since the last key's plain chord can have the answer in
+// it.
+pub fn HeldChord.of(song: Song) -> HeldChord {
+  closing = song.phrases.last()?.syllables.last() else panic("a song ends with its amen")
+  entry = Entry.of(closing, none, 0)
+  HeldChord { parts: entry.parts, vowel: entry.vowel, muted: entry.muted }
+}
+
 // The claps are on two and four. The tambourine joins at the first lift, and swings each beat.
 fn Score.keep_time(edit self, phrase: Phrase, start: Int) {
   claim identical(@entries, old @entries)
