@@ -66,7 +66,7 @@ h2 { font-size: 2.2rem; line-height: 1.1; text-wrap: balance; outline: none; }
   main > :first-child { height: max(18rem, 47svh); }
 
   /* A finger needs all the slider that it can get. */
-  main > .searching:first-child { height: max(18rem, 100svh - 19rem); }
+  main > .searching:first-child { height: max(18rem, 100svh - 22.35rem); }
   .searching + .panel :is(.eyebrow, .best) { display: none; }
 
   .panel { gap: 0.75rem; padding: 1rem 0.3rem 0; }

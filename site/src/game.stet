@@ -12,6 +12,8 @@ import ./saved
 import ./slide { Slide }
 import ./soloist
 import ./song { Phrase, Song }
+import ./sound/score { HeldChord }
+import ./sound/speakers { Speakers }
 
 pub type Phase = waiting | listening | searching | revealed | finished
 
@@ -21,6 +23,9 @@ pub var slid: Slide = 0
 
 // Nobody should answer with a note that they haven't heard.
 pub var has_heard_voice = false
+
+// The switch "Hold the last chord".
+pub var holds_last_chord = false
 
 // How many presses in a row the browser couldn't play the song for.
 pub var silent_tries = 0
@@ -40,6 +45,13 @@ live first_outcome = if practice.current is some(exercise) {
 // The result that's shown. A further try hides it, and then has its own.
 pub live outcome: Outcome? = if @phase == :revealed {
   @first_outcome.map(first => Outcome { ..first, answer: @uncounted else first.answer })
+} else {
+  none
+}
+
+// What the choir holds whenever the sliding voice sings.
+live held_chord: HeldChord? = if @holds_last_chord and @phase == :searching {
+  HeldChord.of(current_song())
 } else {
   none
 }
@@ -161,6 +173,16 @@ pub fn slide_to(position: Slide) {
   @slid = position
   @has_heard_voice = true
   soloist.sing(slide.pitch_at(@journey, position))
+  accompany_voice()
+}
+
+pub fn switch_chord(is_on: Bool) {
+  @holds_last_chord = is_on
+  accompany_voice()
+}
+
+fn accompany_voice() {
+  if soloist.note is not none { Speakers.accompany(@held_chord) }
 }
 
 pub fn nudge(cents: Int) { slide_to(slide.moved(@slid, cents)) }

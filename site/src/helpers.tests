@@ -1,6 +1,6 @@
 import test_tabs { BrowserTab, wait }
 import ./pitch { Pitch }
-import ./sound/score { Score }
+import ./sound/score { HeldChord, Score }
 import ./sound/speakers { Speakers }
 
 pub data FakeSpeakers {}
@@ -9,6 +9,7 @@ pub FakeSpeakers is Speakers {
   fn play(self, _score: Score) {}
   fn progress(self, elapsed: Duration) -> Duration? { elapsed }
   fn hold(self, _pitch: Pitch) {}
+  fn accompany(self, _chord: HeldChord?) {}
   fn hush(self) {}
 }
 

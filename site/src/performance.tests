@@ -3,6 +3,7 @@ import ./helpers {
   answer_with, humming, known_concert, last_score, play_song, play_try, try_again, voice,
 }
 import ./pitch { Pitch }
+import ./sound/score { HeldChord }
 
 const stall = 7s
 const waiting = "Waiting for sound…"
@@ -31,6 +32,7 @@ TroubledSpeakers is Speakers {
   }
 
   fn hold(self, _pitch: Pitch) {}
+  fn accompany(self, _chord: HeldChord?) {}
   fn hush(self) {}
 }
 

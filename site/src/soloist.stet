@@ -1,4 +1,4 @@
-// The lead, when she sings alone.
+// The lead, when she sings outside a score.
 import ./pitch { Pitch }
 import ./sound/speakers { Speakers }
 

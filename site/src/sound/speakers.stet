@@ -5,10 +5,11 @@ import ../voicing { Part }
 import ./band
 import ./hum
 import ./patch { Church, Patch }
-import ./score { Score }
+import ./score { HeldChord, Score }
 import ./voice { Voice }
 
-// Only one thing sounds at a time, so each sound ends whatever came before it.
+// Only one thing sounds at a time, so each sound ends whatever came before it. A held chord is part
+// of the lead's sound.
 pub port Speakers {
   play(score: Score)
 
@@ -17,8 +18,12 @@ pub port Speakers {
   // their own, such as a test's.
   progress(elapsed: Duration) -> Duration?
 
-  // The lead holds a note alone, or slides to it if she's holding another.
+  // The lead holds a note, or slides to it if she's holding another.
   hold(pitch: Pitch)
+
+  // The choir holds a chord under the lead's note until that ends, or leaves her alone if it's
+  // given none. A chord that's already being held carries on, and there's no chord without her.
+  accompany(chord: HeldChord?)
   hush()
 }
 
@@ -26,6 +31,10 @@ pub port Speakers {
 var church: Church? = none
 var sounding: Patch? = none
 var soloist: Voice? = none
+
+// The held chord has a patch of its own, since the filter that keeps home out of it would make the
+// lead dip as she slid past the answer.
+var backing: Patch? = none
 
 // When the score that's playing began, on the audio clock.
 var score_start: F64? = none
@@ -36,10 +45,16 @@ pub WebAudio is Speakers {
   fn play(self, score: Score) { start_choir(score) }
   fn progress(self, _elapsed: Duration) -> Duration? { time_played() }
   fn hold(self, pitch: Pitch) { slide_soloist(pitch) }
+
+  fn accompany(self, chord: HeldChord?) {
+    if chord is some(held) { start_backing(held) } else { end_backing() }
+  }
+
   fn hush(self) { silence() }
 }
 
 fn silence() {
+  end_backing()
   if @sounding is some(patch) { patch.silence() }
   @sounding = none
   @soloist = none
@@ -108,9 +123,26 @@ fn slide_soloist(pitch: Pitch) {
 fn start_soloist(pitch: Pitch) {
   var patch = fresh_patch() else return
   lead = Voice(edit patch, voice.lead)
-  now = patch.context.current_time
-  lead.shape(pitch, :oh, now, 0.003)
-  lead.swell(now + 0.03)
+  lead.come_in(pitch, :oh, patch.context.current_time)
   @soloist = lead
   @sounding = patch
+}
+
+// This leaves the choir about a quarter of the lead's power.
+const backing_volume = 0.45
+
+fn start_backing(chord: HeldChord) {
+  if @soloist is none or @backing is not none { return }
+  var patch = Patch(@church else return)
+  patch.output.gain.value = backing_volume
+  sections = Part.all.map(part => Voice(edit patch, voice.character(part)))
+  now = patch.context.current_time
+  for i, sung in chord.parts { sections[i].come_in(sung, chord.vowel, now) }
+  if chord.muted is some(class) { patch.mute(class, now) }
+  @backing = patch
+}
+
+fn end_backing() {
+  if @backing is some(patch) { patch.silence() }
+  @backing = none
 }

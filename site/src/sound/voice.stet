@@ -76,6 +76,12 @@ pub fn Voice.swell(self, at: F64) { @fader.gain.set_target_at_time(@character.vo
 
 pub fn Voice.fade(self, at: F64, glide: F64) { @fader.gain.set_target_at_time(0, at, glide) }
 
+// Starts a note that's held until the patch is silenced.
+pub fn Voice.come_in(self, sung: Pitch, vowel: Vowel, at: F64) {
+  @shape(sung, vowel, at, 0.003)
+  @swell(at + 0.03)
+}
+
 // The voice finds its note in the breath before `from`, so that it comes in on pitch.
 pub fn Voice.sing(self, sung: Pitch, word: Str, vowel: Vowel, from: F64, to: F64) {
   @shape(sung, vowels.onset(word) else vowel, from - 0.04, 0.012)

@@ -14,3 +14,5 @@ figcaption { margin: 0 0 0.6rem; color: var(--quiet); font-size: 0.85rem; }
 }
 
 .changes .now { background: #7b3f78; color: #fff; }
+
+.chord-switch { display: flex; flex-basis: 100%; align-items: center; justify-content: center; gap: 0.6rem; min-height: 2.75rem; margin: 0; cursor: pointer; }

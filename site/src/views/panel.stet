@@ -111,6 +111,7 @@ view Searching() {
     <button aria-label="A little higher" on.click={game.nudge(notch)}>
       <Icon name={icons.chevron_up}/>
     </button>
+    <ChordSwitch/>
     <button class="primary" disabled={not game.has_heard_voice} on.click={game.answer()}>
       "This is home"
     </button>
@@ -125,4 +126,16 @@ view Searching() {
     <kbd>"Enter"</kbd>
     " answer"
   </p>
+}
+
+view ChordSwitch() {
+  <label class="chord-switch">
+    <input
+      type="checkbox"
+      role="switch"
+      checked={game.holds_last_chord}
+      on.change={game.switch_chord(checked)}
+    />
+    "Hold the last chord"
+  </label>
 }

@@ -1,0 +1,171 @@
+import test_tabs { BrowserTab, css, open_tab, wait }
+import ./helpers { hear_song, last_score, notes_held, scores_played, try_again, voice }
+import ./pitch { Pitch }
+import ./sound/score { HeldChord, Score }
+import ./sound/speakers { Speakers }
+
+const switch = "Hold the last chord"
+
+// What's being held, outside any score.
+data Sound { note: Pitch? = none, chord: HeldChord? = none }
+
+port Ear {
+  hear(sound: Sound)
+}
+
+// These tell the ear of each change. Unlike the real ones, they would hold a chord with no voice.
+data HeardSpeakers { sound: Sound = Sound {} }
+
+fn HeardSpeakers.change_to(edit self, sound: Sound) {
+  if sound != @sound { Ear.hear(sound) }
+  @sound = sound
+}
+
+HeardSpeakers is Speakers {
+  fn play(edit self, _score: Score) { @change_to(Sound {}) }
+  fn progress(self, elapsed: Duration) -> Duration? { elapsed }
+  fn hold(edit self, pitch: Pitch) { @change_to(Sound { ..@sound, note: pitch }) }
+  fn accompany(edit self, chord: HeldChord?) { @change_to(Sound { ..@sound, chord }) }
+  fn hush(edit self) { @change_to(Sound {}) }
+}
+
+with test_tabs, Speakers = HeardSpeakers {}
+
+fn sounds() -> List<Sound> { Ear.hear.calls.map(call => call.args.sound) }
+
+// The voice's pitch and the chord's notes, from its bass up, as in "6200 over E♭ G B♭".
+fn heard() -> Text {
+  sound = sounds().last() else Sound {}
+  note = sound.note.map(sung => "{sung}") else "nothing"
+  chord = sound.chord else return note
+  bass = chord.parts[0] / 100
+  degrees = Set.of(chord.parts.map(part => (part / 100 - bass) % 12)).keys().sorted()
+  "{note} over {degrees.map(degree => pitch.name(pitch.class_of(bass + degree))).join(" ")}"
+}
+
+// Concert 16's songs all open in C, and the first, third and fifth end in E♭, G♭ and A.
+fn at_question(song: Int) -> BrowserTab {
+  tab = open_tab("/?concert=16")
+  tab.store(:session, "bookmark", "\{\"number\":16,\"answers\":{List.filled(song - 1, 6000)}}")
+  tab.reload()
+  hear_song(tab)
+  tab
+}
+
+test "the switch starts off and makes no sound, and then the chord comes and goes with the voice" {
+  tab = at_question(1)
+  tab.click("Hear the voice")
+  expect not tab.is_checked(switch) and heard() == "6300"
+  wait(2s)
+  tab.click(switch)
+  expect tab.is_checked(switch) and sounds() == [Sound { note: 6300 }, Sound {}]
+  tab.type(voice, "-100")
+  expect heard() == "6200 over E♭ G B♭"
+  wait(1590ms)
+  expect heard() == "6200 over E♭ G B♭"
+  wait(20ms)
+  expect heard() == "nothing"
+}
+
+test "the chord doesn't move or break off through twenty seconds of dragging" {
+  set_time_limit(2m)
+  tab = at_question(1)
+  tab.click(switch)
+  box = tab.bounding_box(voice)
+  height_of = [100.0, 200.0].map(cents => box.height / 2.0 + (box.height - 48.0) * cents / 2400.0)
+  tab.point_at(voice, box.width / 2.0, height_of[0])
+  tab.pointer_down()
+  began = sounds().size - 1
+  for (to, sung) in [(1, 6100), (0, 6200), (1, 6100), (0, 6200)] {
+    tab.point_at(voice, box.width / 2.0, height_of[to])
+    wait(5s)
+    expect heard() == "{sung} over E♭ G B♭"
+  }
+
+  expect sounds()[began..].all(sound => sound.chord == sounds()[began].chord)
+  tab.pointer_up()
+  wait(2s)
+  expect heard() == "nothing"
+}
+
+test "an answer ends the chord and is judged as ever, and the result's notes are sung alone" {
+  tab = at_question(1)
+  if each(false, true) { tab.click(switch) }
+  tab.type(voice, "-100")
+  tab.click("This is home")
+  expect heard() == "nothing" and notes_held() == [6200]
+  expect tab.is_visible("Caught between keys.") and tab.texts(css(".pull strong")) == ["67%"]
+  expect tab.stored(:session, "bookmark") == `{"number":16,"answers":[6200],"earlier":[]}`
+  for (button, sung) in [("Home", "6000"), ("Yours", "6200"), ("Last key", "6300")] {
+    tab.click(button)
+    expect heard() == sung
+  }
+}
+
+test "the switch stays on for a try, and no song, replay or step is changed by it" {
+  for is_on in [false, true] {
+    tab = at_question(1)
+    if is_on { tab.click(switch) }
+    tab.type(voice, "-100")
+    tab.click("This is home")
+    tab.click("Hear your note in C")
+    changes = sounds().size
+    tab.click(try_again)
+    wait(1m)
+    expect tab.is_checked(switch) == is_on and sounds().size == changes
+    tab.click("Hear the voice")
+    expect heard() == if is_on { "6300 over E♭ G B♭" } else { "6300" }
+    tab.close()
+  }
+
+  expect scores_played().size == 8 and scores_played()[..4] == scores_played()[4..]
+}
+
+test "switching isn't hearing the voice, and she carries on through it until her breath is out" {
+  tab = at_question(3)
+  tab.click(switch)
+  expect tab.is_disabled("This is home") and sounds() == []
+  tab.click("Hear the voice")
+  expect heard() == "6600 over G♭ B♭ D♭"
+  for sound in ["6600", "6600 over G♭ B♭ D♭"] {
+    wait(700ms)
+    tab.click(switch)
+    expect heard() == sound
+  }
+
+  expect notes_held() == [6600] and sounds().all(sound => sound.note == 6600)
+  wait(210ms)
+  expect heard() == "nothing"
+}
+
+test "starting again ends the voice and the chord, and only a reload turns the switch off" {
+  tab = at_question(3)
+  tab.click(switch)
+  tab.click("Hear the voice")
+  tab.click("Lost it? Start this song again")
+  expect heard() == "nothing"
+  hear_song(tab)
+  expect tab.is_checked(switch)
+  tab.reload()
+  hear_song(tab)
+  tab.click("Hear the voice")
+  expect not tab.is_checked(switch) and heard() == "6600"
+}
+
+test "the switch stays on into practice, where each song has its own chord" {
+  tab = at_question(5)
+  tab.click(switch)
+  tab.type(voice, "-10")
+  expect heard() == "6890 over A D♭ E"
+  tab.click("This is home")
+  tab.click("See how you did")
+  tab.click("Practice")
+  for _ in 0..3 {
+    hear_song(tab)
+    expect tab.is_checked(switch) and heard() == "nothing"
+    tab.click("Hear the voice")
+    expect sounds().last()?.chord?.parts == last_score().entries.last()?.parts
+    tab.click("This is home")
+    tab.click("Next song")
+  }
+}
