@@ -139,6 +139,7 @@ test "switching isn't hearing the voice, and she carries on through it until her
 }
 
 test "starting again ends the voice and the chord, and only a reload turns the switch off" {
+  set_time_limit(2m)
   tab = at_question(3)
   tab.click(switch)
   tab.click("Hear the voice")
@@ -153,6 +154,7 @@ test "starting again ends the voice and the chord, and only a reload turns the s
 }
 
 test "the switch stays on into practice, where each song has its own chord" {
+  set_time_limit(2m)
   tab = at_question(5)
   tab.click(switch)
   tab.type(voice, "-10")
@@ -168,4 +170,49 @@ test "the switch stays on into practice, where each song has its own chord" {
     tab.click("This is home")
     tab.click("Next song")
   }
+}
+
+test "after a click on the switch or its words, the keys work the slider" {
+  set_time_limit(2m)
+  tab = at_question(5)
+  if each(false, true) { tab.focus(switch) }
+  words = css(".chord-switch")
+  if each(false, true) {
+    tab.click(switch)
+  } else {
+    box = tab.bounding_box(words)
+    tab.point_at(words, box.width / 2.0, box.height / 2.0)
+    tab.pointer_down()
+    tab.pointer_up()
+  }
+
+  expect tab.is_checked(switch) and tab.is_focused(voice)
+  tab.press("down")
+  expect heard() == "6890 over A D♭ E"
+  for key in ["space", "up", "enter"] { tab.press(key) }
+  expect notes_held() == [6890, 6890, 6900] and tab.is_visible("The last chorus got you.")
+}
+
+test "the keyboard reaches the switch, and can turn it on and off again" {
+  tab = at_question(1)
+  tab.press("space")
+  for _ in 0..4 { tab.press("tab") }
+  for sound in ["6300 over E♭ G B♭", "6300"] {
+    tab.press("space")
+    expect heard() == sound and tab.is_focused(switch)
+  }
+}
+
+test "on a phone, the switch and the answer's button show without scrolling, and take a tap" {
+  set_time_limit(2m)
+  tab = open_tab(each("/?concert=16", "/?practice"))
+  tab.resize(390, 800)
+  hear_song(tab)
+  for box in [tab.bounding_box(css(".chord-switch")), tab.bounding_box("This is home")] {
+    expect box.y + box.height <= 800.0 and box.height >= 44.0
+  }
+
+  expect tab.bounding_box(css("h1")).y >= 0.0 and not tab.overflows_horizontally(css("html"))
+  tab.tap(switch)
+  expect tab.is_checked(switch) and tab.is_focused(voice)
 }

@@ -128,6 +128,8 @@ view Searching() {
   </p>
 }
 
+// A click on a label focuses its field, so the focus has to be handed back to the slider. Space
+// sends a click too, but with no count, and then the focus stays.
 view ChordSwitch() {
   <label class="chord-switch">
     <input
@@ -135,6 +137,7 @@ view ChordSwitch() {
       role="switch"
       checked={game.holds_last_chord}
       on.change={game.switch_chord(checked)}
+      on.click={if event.click_count > 0 { Window.focus("voice") }}
     />
     "Hold the last chord"
   </label>

@@ -13,6 +13,7 @@ pub view VoiceSlider() {
     <span class="higher" aria-hidden="true">"higher"</span>
     <span class="lower" aria-hidden="true">"lower"</span>
     <input
+      id="voice"
       type="range"
       aria-label="The voice’s pitch"
       min={-octave}
