@@ -31,7 +31,7 @@ const closingMoments = [1.6, 2.9]
 // These are in semitones above the last key. Home would be IV's third after a climb of 3 and its
 // root after 7, and the closing chord's fifth after 5 and its third after 8.
 const firstChordAfter = climb => [3, 7].includes(climb) ? [8, 0, 3] : [5, 9, 0]
-const closingChordAfter = climb => ({ 5: [0, 4, 9], 8: [0, 2, 7] })[climb] ?? [0, 4, 7]
+export const closingChordAfter = climb => ({ 5: [0, 4, 9], 8: [0, 2, 7] })[climb] ?? [0, 4, 7]
 
 // This runs in the page. The audio clock is set back, so that the first `skipped` seconds of the
 // song are over as the recording begins.

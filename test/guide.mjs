@@ -1,7 +1,7 @@
 #!/usr/bin/env node
 // Misses a song in the built page, records its try, and checks when the guide can be heard.
 import assert from "node:assert/strict"
-import { measure, rate, shares, withBrowser } from "./recording.mjs"
+import { measure, power, rate, shares, withBrowser } from "./recording.mjs"
 
 // This runs in the page. `heard` is "all", "guide" or "choir", and Stop is pressed at `stopAt`.
 async function recordTry(heard, stopAt, rate) {
@@ -58,11 +58,6 @@ const [all, guide, choir, stopped] = await withBrowser(async runInTab => {
 const [firstChorus, lastChorus, amen, closingChord] = [6.32, 14.48, 20.6, 22.13]
 const tick = 0.17
 const chords = [["I", 6], ["iii7", 5], ["IV", 4], ["iv6", 3], ["V7", 5], ["I", 7], ["IV/1", 2], ["I", 4]]
-
-function power(samples, from, to) {
-  const stretch = samples.slice(Math.round(from * rate), Math.round(to * rate))
-  return stretch.reduce((sum, sample) => sum + sample ** 2, 0) / stretch.length
-}
 
 // The limiter holds all of the sound back by six thousandths of a second.
 assert.equal(power(guide, 0, firstChorus), 0, "the guide should wait for the first chorus")

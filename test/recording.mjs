@@ -87,6 +87,12 @@ export async function withBrowser(work) {
   }
 }
 
+// The mean power between two times, in seconds.
+export function power(samples, from, to) {
+  const stretch = samples.slice(Math.round(from * rate), Math.round(to * rate))
+  return stretch.reduce((sum, sample) => sum + sample ** 2, 0) / stretch.length
+}
+
 // The samples from `from` on, faded in and out.
 function tapered(samples, from, seconds) {
   const start = Math.round(from * rate), length = Math.round(seconds * rate)

@@ -129,7 +129,7 @@ fn start_soloist(pitch: Pitch) {
 }
 
 // This leaves the choir about a quarter of the lead's power.
-const backing_volume = 0.45
+const backing_volume = 0.36
 
 fn start_backing(chord: HeldChord) {
   if @soloist is none or @backing is not none { return }
