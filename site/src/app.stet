@@ -16,9 +16,10 @@ import ./views/stage { Stage }
 
 with Speakers = WebAudio {}
 
-// Every note gets to the speakers by way of one of these two, whose claims say which note it is.
+// Every note gets to the speakers by way of one of these three, whose claims say which note it is.
 claim never uses Speakers.play except [performance.perform]
 claim never uses Speakers.hold except [soloist.sing]
+claim never uses Speakers.accompany except [game.accompany_voice]
 
 // Home is only asked for after a song that was sung to its end.
 claim before game.ask_for_home() { performance.perform_song returned _ }

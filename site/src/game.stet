@@ -177,11 +177,28 @@ pub fn slide_to(position: Slide) {
 }
 
 pub fn switch_chord(is_on: Bool) {
+  // It doesn't start, move or stop the voice, and doesn't count as hearing her.
+  claim never uses Speakers except [Speakers.accompany]
+  claim before accompany_voice() {
+    @slid == old @slid and @has_heard_voice == old @has_heard_voice and @phase == old @phase
+  }
+
+  // The speakers hear of it at once if she's singing, and otherwise not at all.
+  claim Speakers.accompany.calls.size == if old soloist.note is none { 0 } else { 1 }
+
   @holds_last_chord = is_on
   accompany_voice()
 }
 
 fn accompany_voice() {
+  claim before Speakers.accompany(chord) {
+    soloist.note is not none and (chord is not none) == (@holds_last_chord and @phase == :searching)
+  }
+
+  claim before Speakers.accompany(chord) {
+    if chord is some(held) { held.hides_home(@journey) }
+  }
+
   if soloist.note is not none { Speakers.accompany(@held_chord) }
 }
 

@@ -216,3 +216,36 @@ test "on a phone, the switch and the answer's button show without scrolling, and
   tab.tap(switch)
   expect tab.is_checked(switch) and tab.is_focused(voice)
 }
+
+type Move = flip | slide | breathe | answer | compare | go_on | start_again
+type Moves = List<Move> where it.size <= 8
+
+test "whatever is pressed, there's a chord just when the voice sings at the question, switched on" (
+  moves: Moves,
+) {
+  set_time_limit(2m)
+  tab = at_question(1)
+  var is_on = false
+  for move in [Move.flip, :slide] + moves {
+    is_asking = tab.is_visible("Where was home?")
+    match move {
+      :flip if is_asking => {
+        tab.click(switch)
+        is_on = not is_on
+      }
+      :slide if is_asking => tab.click("A little lower")
+      :answer if is_asking => tab.press_in(voice, "enter")
+      :start_again if is_asking => tab.click("Lost it? Start this song again")
+      :compare if tab.is_visible("Yours") => tab.click("Yours")
+      :start_again if tab.is_visible(try_again) => tab.click(try_again)
+      :go_on if tab.is_visible("Next song") => tab.click("Next song")
+      :go_on if tab.is_visible("Hear the choir") => hear_song(tab)
+      :breathe => wait(30s)
+      else => wait(500ms)
+    }
+
+    sound = sounds().last() else Sound {}
+    expect (sound.chord is not none)
+      == (is_on and sound.note is not none and tab.is_visible("Where was home?"))
+  }
+}

@@ -195,9 +195,24 @@ pub fn Score.hum(self) -> Hum? {
 // What the choir holds under the sliding voice. Its parts go from bass to soprano.
 pub data HeldChord { parts: List<Pitch>, vowel: Vowel, muted: PitchClass? }
 
+// It stands on the final key, nobody in it has the answer, and the answer's overtones are muted.
+pub spec fn HeldChord.hides_home(self, journey: Journey) -> Bool {
+  @parts.size == 4
+    and @parts[0] % 1200 == 100 * journey.final_key()
+    and @parts.all(sung => sung % 1200 != 100 * journey.opening)
+    and @muted == journey.opening
+}
+
 // It's the chord that the song ended on, since the last key's plain chord can have the answer in
 // it.
 pub fn HeldChord.of(song: Song) -> HeldChord {
+  spec amen = song.phrases[song.phrases.size - 1].syllables
+  claim every part: Part {
+    result.parts[Int(part)] == 100 * amen[amen.size - 1].voicing.note(part)
+  }
+
+  claim result.hides_home(song.journey)
+
   closing = song.phrases.last()?.syllables.last() else panic("a song ends with its amen")
   entry = Entry.of(closing, none, 0)
   HeldChord { parts: entry.parts, vowel: entry.vowel, muted: entry.muted }
