@@ -61,6 +61,8 @@ Where the ticket left a choice:
 - After a climb of five or eight, the last key's plain chord has the home note in it. So the choir holds the chord that the song really ended on, where a sixth or a second stands in for home. Home is filtered out of the chord's overtones too, but never out of the voice, who would otherwise dip as she passed it.
 - The four parts keep the notes and the vowel that they ended on, without the organ. They're in the same room as the voice, so their echo dies away as hers does.
 - Switching doesn't give the voice a new breath, so she stops when she would have.
+- Reached by Tab, the switch keeps the focus, so Space turns it on and off.
+- On a phone the slider is shorter by the switch's row, which keeps "This is home" where it was.
 
 ## Choices that the brief left open
 
@@ -92,6 +94,9 @@ Where the ticket left a choice:
 - In a song's score, the guide changes nobody else's notes, has no note but home, and has none in the amen. The speakers are told to hush before home is asked for.
 - The guide is written into just the phrases that its setting calls for. That the page picks the right setting, and that a replay has no guide, are only tested.
 - The sliding voice asks the speakers for the very pitch that it's given.
+- The speakers are only given a chord to hold while the voice is singing, the switch is on and home is being asked for. That chord has the song's final key in its bass, has no home note, and asks for home's overtones to be muted. That it then ends with the voice is only tested.
+- A song's held chord has the four parts of its closing chord.
+- The switch gives the speakers nothing but that chord, or its end, and nothing at all while the voice is silent. It doesn't move the slider or count as hearing her. That an answer is judged and counted the same with it on is only tested.
 
 These stop at the Speakers port. They don't cover when each note sounds, or the sound that Web Audio makes of it.
 
@@ -124,6 +129,7 @@ This rule stops at the tab. In another tab or browser the same songs can be answ
 - That each practice answer is counted, as the find or miss that it was, and that the browser keeps the level, streak and best across reloads and tabs. A browser has no lock on its storage, so if two tabs save within a few milliseconds, one change can be lost.
 - That practice's climbs are equally likely, over 10,000 songs for each number of lifts.
 - That a try is the same song, that "Back to the concert" returns to where it was left, and that the guide is shown for just the time that it hums.
+- That the held chord is whole, begins and ends with the voice, and is never under the result's notes. That the switch keeps its setting until a reload, works by keyboard, hands the keys back after a click, and fits a phone.
 - That the page plays the song that it then judges, and judges the note that the slider sang.
 - That a concert's number keeps its songs. site/src/concert.tests pins the keys and lifts of all 99,999 concerts, and every note of all five songs in a thousand of them.
 - That the page saves its record of answers and reads it back, and adds each new answer to the history. If Back brings up a page from before its song was answered, it catches up with that record.
@@ -132,6 +138,7 @@ This rule stops at the tab. In another tab or browser the same songs can be answ
   - test/voices.mjs checks the notes that each singer and organ pipe is given in one song.
   - test/sound.mjs records that song. It checks the opening note, the home chord and the closing chord, that nothing clips, and that the sliding voice is within five cents of where it's put.
   - test/guide.mjs records one try, whole and with the guide and the choir apart. The guide has to hold middle C from the first chorus to the amen, leave no echo, and end at Stop. In each chord of the last chorus it has under half the choir's power, and C has at least 5% of the whole. In the amen C has under 2%, and nothing clips.
+  - test/held_chord.mjs records the sliding voice and the held chord, together and apart. Through a drag of 20 seconds the chord has to keep its notes, and between a tenth and a half of her power in each second. Sliding mustn't change the chord's samples, nor switching the voice's, and nothing clips. After climbs of five and eight, home has to have under 2% of the chord's power. slow/every_held_chord.mjs checks that share, the notes and the loudness after every climb from every key, and is run by hand. The most that it has found is 1.1%.
   - test/silent.mjs checks that the page says when Web Audio is missing, refused or closed, and that the next press plays the song.
   - test/stalled.mjs checks that the page waits while the sound is held up, and says so.
   - test/closing.mjs records an amen after each of the eleven climbs, with the organ and the last chorus's echo. In each chord, the home note has to have under 2% of the power from E2 to C7. The first chord's notes all have to be heard, and the closing chord's have to be the three loudest. slow/every_closing.mjs does that from all twelve keys, and is run by hand. The most that it has found is 0.7%.
@@ -154,4 +161,4 @@ It's all in site/src.
 
 To drive the page with `stet eval`, give it site/src/app.tests, whose speakers are fakes. The real ones keep their own time, which a simulated `wait` doesn't move.
 
-The page uses Stet's look, icons and toasts. The sound's two messages aren't toasts, since the page has to take them down as soon as the sound works. It leaves widgets/range_slider, which is for two thumbs, and widgets/shortcuts, since the only keys are the slider's own. It leaves extra/data_table too, because the finale is a list of five pictures in the order that they were sung, with nothing to sort or filter.
+The page uses Stet's look, with its switch, and its icons and toasts. The sound's two messages aren't toasts, since the page has to take them down as soon as the sound works. It leaves widgets/range_slider, which is for two thumbs, and widgets/shortcuts, since the only keys are the slider's own. It leaves extra/data_table too, because the finale is a list of five pictures in the order that they were sung, with nothing to sort or filter.
