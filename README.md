@@ -93,19 +93,19 @@ Where the ticket left a choice:
 - A song only ends in "Where was home?" if the speakers last reported that they were playing it. That their report is true, and that nothing else brings up the question, are only tested.
 - In a song's score, the guide changes nobody else's notes, has no note but home, and has none in the amen. The speakers are told to hush before home is asked for.
 - The guide is written into just the phrases that its setting calls for. That the page picks the right setting, and that a replay has no guide, are only tested.
-- The sliding voice asks the speakers for the very pitch that it's given.
-- The speakers are only given a chord to hold while the voice is singing, the switch is on and home is being asked for. That chord has the song's final key in its bass, has no home note, and asks for home's overtones to be muted. That it then ends with the voice is only tested.
-- A song's held chord has the four parts of its closing chord.
-- The switch gives the speakers nothing but that chord, or its end, and nothing at all while the voice is silent. It doesn't move the slider or count as hearing her. That an answer is judged and counted the same with it on is only tested.
+- The speakers are only given a chord to hold while the voice is singing, the switch is on and home is being asked for. That it begins and ends with the voice is only tested.
+- The held chord has the song's final key in its bass, has no home note, and asks for home's overtones to be muted. That the rest of it is the song's closing chord is only tested.
+- The switch only starts or ends that chord, and gives the speakers nothing while the voice is silent. That it doesn't move the slider, count as hearing her, or change how an answer is judged or counted is only tested.
+- The sliding voice passes its pitch to the speakers unchanged. That this pitch follows the slider is only tested.
 
-These stop at the Speakers port. They don't cover when each note sounds, or the sound that Web Audio makes of it.
+These rules are about the notes that the page hands to its synthesizer. They don't cover when each note sounds, or how it sounds.
 
 **The answer**
 
 - Answers that are whole octaves apart get the same verdict. One counts as home just when it's less than 50 cents away, and its miss is the distance to the closest home note.
 - Every answer is read in the octave that's closest to the staircase. Its pull is its share of the climb to the nearest percent, stays at 0% or 100% for two semitones past either end, and isn't given beyond that. The last key's note has a pull of 100%, and never counts as home.
 - The headline and the pull's sentence agree with that figure. For instance, "You found home." comes with under 50%, and "The last chorus got you." with 50% or more.
-- The sliding voice starts on the last key's note, and can reach home exactly, going either down or up.
+- The middle of the slider is the last key's note, and home can be reached exactly from there, going either down or up. That each question starts in the middle is only tested.
 - A result names the opening key as home, and its sum has the opening key, each lift and the final key.
 - The finale's counts and totals are those of its answers.
 
@@ -114,19 +114,19 @@ These stop at the Speakers port. They don't cover when each note sounds, or the 
 - A concert has five songs, with one to five lifts. No song is skipped, and a second answer can't replace the first.
 - Adding to a tab's record of answers never loses or replaces one, in any concert. A concert that's opened with those answers has them all, and is at its first unanswered song.
 
-This rule stops at the tab. In another tab or browser the same songs can be answered again, and the history counts each try that's made in its browser. They can be answered again after a reload too, if the tab's storage was full, cleared or damaged.
+These rules only hold within one tab. In another tab or browser the same songs can be answered again, and the history counts each try that's made in its browser. They can be answered again after a reload too, if the tab's storage was full, cleared or damaged.
 
 **Practice and further tries**
 
 - A concert and its history only take a new answer when practice is off and the song has no answer yet.
 - The only answer that's counted toward the level, streak and best is the first to a practice song.
-- Counting a find or a miss moves those three exactly as listed above, and choosing another level clears the streak. A miss never adds a lift or leaves the guide off. Neither counting nor choosing ever lowers the best.
+- Counting a find or a miss moves those three exactly as listed above, and choosing another level clears the streak. After a miss, the next level has a guide, and no more lifts than the song that was missed. Neither counting nor choosing ever lowers the best.
 - The first level is the one that the history calls for.
-- A practice song has its level's number of lifts, and its home isn't that of the song that's recorded as last heard. Keeping that record is only tested.
+- A practice song has its level's number of lifts, and never repeats the home that the page remembers as last heard. That it remembers the right one is only tested.
 
 ## What's only tested
 
-- That each practice answer is counted, as the find or miss that it was, and that the browser keeps the level, streak and best across reloads and tabs. A browser has no lock on its storage, so if two tabs save within a few milliseconds, one change can be lost.
+- That each practice answer is counted, as the find or miss that it was, and that the browser keeps the level, streak and best across reloads and tabs. A browser has no lock on its storage, so if two tabs save within a few milliseconds, one change can be lost, here or in the history.
 - That practice's climbs are equally likely, over 10,000 songs for each number of lifts.
 - That a try is the same song, that "Back to the concert" returns to where it was left, and that the guide is shown for just the time that it hums.
 - That the held chord is whole, begins and ends with the voice, and is never under the result's notes. That the switch keeps its setting until a reload, works by keyboard, hands the keys back after a click, and fits a phone.
