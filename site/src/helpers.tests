@@ -1,4 +1,4 @@
-import test_tabs { BrowserTab, wait }
+import test_tabs { BrowserTab, css, open_blank_tab, wait }
 import ./pitch { Pitch }
 import ./sound/score { HeldChord, Score }
 import ./sound/speakers { Speakers }
@@ -56,3 +56,22 @@ pub fn way_home() -> Int {
   (entries.first()?.lead else panic("the lead opens"))
     - (entries.last()?.lead else panic("the lead closes"))
 }
+
+pub data Screen { width: Int, height: Int }
+
+pub fn open_on(screen: Screen, address: Str) -> BrowserTab {
+  tab = open_blank_tab()
+  tab.resize(screen.width, screen.height)
+  tab.visit(address)
+  tab
+}
+
+// A page only scrolls by whole pixels, so an edge may be a fraction of one outside.
+pub fn Screen.shows(self, tab: BrowserTab, target: Str) -> Bool {
+  box = tab.bounding_box(target)
+  min(box.x, box.y) > -1.0
+    and box.x + box.width < F64(@width + 1)
+    and box.y + box.height < F64(@height + 1)
+}
+
+pub fn scroll_down(tab: BrowserTab, pixels: Int) { tab.scroll_by(css("main"), 0.0, F64(pixels)) }

@@ -1,6 +1,7 @@
 import test_tabs { BrowserTab, css, open_tab, wait }
 import ./helpers {
-  answer_with, humming, known_concert, last_score, play_song, play_try, try_again, voice,
+  Screen, answer_with, humming, known_concert, last_score, open_on, play_song, play_try,
+  scroll_down, try_again, voice,
 }
 import ./pitch { Pitch }
 import ./sound/score { HeldChord }
@@ -158,6 +159,31 @@ test "both messages are on the screen of a small phone"
     expect 0.0 <= box.x and box.x + box.width <= 340.0
     expect 0.0 <= box.y and box.y + box.height <= 700.0
   }
+}
+
+test "on a short screen, the refusal is in view after each press"
+    with Speakers = TroubledSpeakers { refused: [1, 2] } {
+  set_time_limit(2m)
+  (width, height) = each((640, 360), (568, 320), (740, 360), (320, 568))
+  screen = Screen { width, height }
+  tab = open_on(screen, each("/?concert=16", "/?practice"))
+  for _ in 0..2 {
+    scroll_down(tab, 1000)
+    tab.click("Hear the choir")
+    expect announced(tab) == [refusal] and screen.shows(tab, css(".notice p"))
+  }
+}
+
+test "on a short screen, the wait is in view until the sound moves on"
+    with Speakers = TroubledSpeakers { stall_at: 0s } {
+  set_time_limit(2m)
+  screen = each(Screen { width: 640, height: 360 }, Screen { width: 568, height: 320 })
+  tab = open_on(screen, "/?concert=16")
+  tab.click("Hear the choir")
+  wait(4s)
+  expect announced(tab) == [waiting] and screen.shows(tab, css(".notice p"))
+  wait(4s)
+  expect announced(tab) == []
 }
 
 // The song and its replay are the first two scores, and a try and its replay are the next two.
