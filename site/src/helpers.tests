@@ -1,3 +1,4 @@
+import random { Rng }
 import test_tabs { BrowserTab, css, open_blank_tab, wait }
 import ./pitch { Pitch }
 import ./sound/score { HeldChord, Score }
@@ -75,3 +76,17 @@ pub fn Screen.shows(self, tab: BrowserTab, target: Str) -> Bool {
 }
 
 pub fn scroll_down(tab: BrowserTab, pixels: Int) { tab.scroll_by(css("main"), 0.0, F64(pixels)) }
+
+// The page has to suit any screen of 320 by 568 or larger, upright or on its side. These are the
+// two smallest, and then `count` that are drawn, most of them the size of a phone.
+pub fn draw_screens(edit rng: Rng, count: Int) -> List<Screen> {
+  var screens: List<Screen> = [Screen { width: 320, height: 568 }, Screen { width: 568, height: 320 }]
+  for _ in 0..count {
+    spread = if rng.chance(0.75) { 200 } else { 1000 }
+    (short, long) = (320 + rng.below(spread), 568 + rng.below(2 * spread))
+    (width, height) = if rng.chance(0.5) { (short, long) } else { (long, short) }
+    screens.push(Screen { width, height })
+  }
+
+  screens
+}

@@ -1,7 +1,8 @@
-import test_tabs { BrowserTab, css, open_tab, wait }
+import random
+import test_tabs { BrowserTab, becomes_true, css, open_tab, wait }
 import ./helpers {
-  Screen, answer_with, humming, known_concert, last_score, open_on, play_song, play_try,
-  scroll_down, try_again, voice,
+  Screen, answer_with, draw_screens, humming, known_concert, last_score, open_on, play_song,
+  play_try, scroll_down, try_again, voice,
 }
 import ./pitch { Pitch }
 import ./sound/score { HeldChord }
@@ -184,6 +185,39 @@ test "on a short screen, the wait is in view until the sound moves on"
   expect announced(tab) == [waiting] and screen.shows(tab, css(".notice p"))
   wait(4s)
   expect announced(tab) == []
+}
+
+type Start = concert | practice | further_try
+type Trouble = refused_at_once | refused_later | held_up
+
+fn troubled(trouble: Trouble) -> TroubledSpeakers {
+  // The first song and its replay are played, so that a further try is offered.
+  refused = List.filled_by(20, i => i + 3)
+  match trouble {
+    :refused_at_once => TroubledSpeakers { refused }
+    :refused_later => TroubledSpeakers { refused, refuse_at: 1s }
+    :held_up => TroubledSpeakers { stall_at: 0s }
+  }
+}
+
+test "on any screen, wherever it's scrolled to, a message is in view when it appears"
+    with Speakers = troubled(each(Trouble.refused_at_once, :refused_later, :held_up)) {
+  set_time_limit(3m)
+  start = each(Start.concert, :practice, :further_try)
+  tab = open_tab("/?concert=16")
+  play_song(tab, 0)
+  if start != :further_try { tab.click("Next song") }
+  if start == :practice { tab.click("Practice") }
+  var rng = random.new(Int(start))
+  for screen in draw_screens(edit rng, 4) {
+    tab.resize(screen.width, screen.height)
+    scroll_down(tab, rng.below(800))
+    tab.click(if start == :further_try { try_again } else { "Hear the choir" })
+    if announced(tab).is_empty() { scroll_down(tab, rng.below(800)) }
+    expect becomes_true(4s, () => not announced(tab).is_empty())
+    expect screen.shows(tab, css(".notice p"))
+    if tab.is_visible("Stop") { tab.click("Stop") }
+  }
 }
 
 // The song and its replay are the first two scores, and a try and its replay are the next two.
