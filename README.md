@@ -64,6 +64,12 @@ Where the ticket left a choice:
 - Reached by Tab, the switch keeps the focus, so Space turns it on and off.
 - On a phone the slider is shorter by the switch's row, which keeps "This is home" where it was.
 
+## On every screen
+
+"Every screen" is 320 by 568 pixels or larger, upright or on its side. These must always hold:
+
+- A message is wholly in view when it appears. The page scrolls to it if it has to, and no further.
+
 ## Choices that the brief left open
 
 - An answer is home if it's less than 50 cents, or half a semitone, from the home note in any octave.

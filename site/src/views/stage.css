@@ -80,6 +80,4 @@
   .lyrics { inset: 0 0 auto; padding: 2cqh 0 5cqh; background: linear-gradient(#1a1026 55%, #0000); }
 }
 
-/* It's on the stage because, on a phone, the end of the panel is off the screen. */
-.notice { position: absolute; z-index: 2; inset: 22% 0.8rem auto; display: flex; justify-content: center; }
-.notice p { max-width: 26rem; margin: 0; padding: 0.7rem 1rem; border: 1px solid var(--home); border-radius: var(--radius); background: var(--popover); text-align: center; }
+.notice { position: absolute; z-index: 2; inset: 22% 0.8rem auto; display: flex; justify-content: center; max-width: 26rem; margin: auto; }

@@ -5,6 +5,7 @@ import ../performance
 import ../staircase { Step }
 import ./choir { Candle, Choir }
 import ./gauge { Gauge }
+import ./message { Message }
 import ./nave { Nave }
 import ./voice_slider { VoiceSlider }
 
@@ -82,11 +83,11 @@ view GuideSign() {
 view SoundNotice() {
   <div class="notice" role="status">
     if game.phase is :waiting | :revealed and game.silent_tries > 0 {
-      <p key={game.silent_tries}>
+      <Message id="no-sound" key={game.silent_tries}>
         "This browser can't play the choir's sound. Try again, or open this page in another browser."
-      </p>
+      </Message>
     } else if game.phase == :listening and performance.is_held_up {
-      <p>"Waiting for sound…"</p>
+      <Message id="held-up">"Waiting for sound…"</Message>
     }
   </div>
 }
