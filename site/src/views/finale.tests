@@ -1,5 +1,5 @@
 import test_tabs { BrowserTab, css, open_tab }
-import ../helpers { FakeSpeakers, known_concert, play_song }
+import ../helpers { FakeSpeakers, Screen, known_concert, open_on, play_song }
 import ../sound/speakers { Speakers }
 
 with test_tabs, Speakers = FakeSpeakers {}
@@ -31,6 +31,31 @@ test "the finale lists every song, and adds them up" {
   flames = [1, 2, 3, 4, 5].map(song => tab.count(css(".candles > :nth-child({song}) .flame")))
   expect flames == [1, 0, 0, 1, 0]
   expect tab.attribute(css(".songs li:last-child path"), "d") == "M0 -39 h99"
+}
+
+test "on a small phone, each row's words are whole, and within that row" {
+  set_time_limit(2m)
+  (width, height) = each((667, 375), (740, 360), (320, 568))
+  tab = open_on(Screen { width, height }, "/?concert=16")
+  tab.store(:session, "bookmark", `{"number":16,"answers":[6300,6000,6600,6000,6900]}`)
+  tab.reload()
+  expect tab.texts(css(".songs li")) == [
+    "The last chorus got you. C + 3 semitones = E♭ 100% pull",
+    "Lift 1 stayed with you. A + 3 + 1 semitones = D♭ 75% pull",
+    "The last chorus got you. C + 2 + 3 + 1 semitones = G♭ 100% pull",
+    "Lift 2 stayed with you. A + 1 + 2 + 1 + 2 semitones = E♭ 50% pull",
+    "The last chorus got you. C + 2 + 2 + 2 + 1 + 2 semitones = A 100% pull",
+  ]
+
+  list = tab.bounding_box(css(".songs"))
+  for i, row in tab.bounding_boxes(css(".songs li")) {
+    expect row.y + row.height <= list.y + list.height + 0.5
+    for words in tab.bounding_boxes(css(".songs li:nth-child({i + 1}) :is(b, small)")) {
+      expect row.y <= words.y and words.y + words.height <= row.y + row.height
+    }
+  }
+
+  expect not tab.overflows_horizontally(css("html, .songs, .songs li"))
 }
 
 test "a challenge links to the same concert" {
