@@ -50,6 +50,7 @@ function connect(browser) {
 }
 
 // Gives `work` a function that opens an address in a new tab, and calls `script` there with `args`.
+// It also gets one that only opens the tab, for a test of several steps.
 export async function withBrowser(work) {
   const server = serveSite()
   await once(server, "listening")
@@ -61,24 +62,35 @@ export async function withBrowser(work) {
   )
   const send = connect(browser)
 
-  async function runInTab({ address, bookmark = {}, script, args }) {
+  async function openTab({ address, bookmark = {} }) {
     const { targetId } = await send("Target.createTarget", { url: "about:blank" })
     const { sessionId } = await send("Target.attachToTarget", { targetId, flatten: true })
+    const command = (method, params) => send(method, params, sessionId)
     const source = `sessionStorage.bookmark = JSON.stringify(${JSON.stringify(bookmark)})`
-    const url = `http://127.0.0.1:${server.address().port}${address}`
-    await send("Page.enable", {}, sessionId)
-    await send("Page.addScriptToEvaluateOnNewDocument", { source }, sessionId)
-    await send("Page.navigate", { url }, sessionId)
-    const expression = `${pause}; ${find}; ${startSong}; (${script})(${args})`
-    const call = { expression, awaitPromise: true, returnByValue: true }
-    const { result, exceptionDetails } = await send("Runtime.evaluate", call, sessionId)
-    assert.ifError(exceptionDetails)
-    await send("Target.closeTarget", { targetId })
-    return result.value
+    await command("Page.enable", {})
+    await command("Page.addScriptToEvaluateOnNewDocument", { source })
+    await command("Page.navigate", { url: `http://127.0.0.1:${server.address().port}${address}` })
+
+    async function run(script, args = []) {
+      const expression = `${pause}; ${find}; ${startSong}; (${script})(${args})`
+      const call = { expression, awaitPromise: true, returnByValue: true }
+      const { result, exceptionDetails } = await command("Runtime.evaluate", call)
+      assert.ifError(exceptionDetails)
+      return result.value
+    }
+
+    return { command, run, close: () => send("Target.closeTarget", { targetId }) }
+  }
+
+  async function runInTab({ address, bookmark, script, args }) {
+    const tab = await openTab({ address, bookmark })
+    const value = await tab.run(script, args)
+    await tab.close()
+    return value
   }
 
   try {
-    return await work(runInTab)
+    return await work(runInTab, openTab)
   } finally {
     send("Browser.close")
     await once(browser, "exit")
