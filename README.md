@@ -69,6 +69,7 @@ Where the ticket left a choice:
 "Every screen" is 320 by 568 pixels or larger, upright or on its side. These must always hold:
 
 - A message is wholly in view when it appears. The page scrolls to it if it has to, and no further.
+- No words overlap or are cut off. The finale's list grows to fit its rows, and the page scrolls down to them.
 
 ## Choices that the brief left open
 

@@ -30,7 +30,9 @@
 
 .page > header { display: flex; align-items: center; justify-content: space-between; gap: 1rem; }
 main { display: grid; grid-template-columns: minmax(0, 1fr) 22.5rem; gap: 2.25rem; }
-main > :first-child { height: clamp(18rem, 100dvh - 6.75rem, 52rem); }
+
+/* The stage is just this tall, and the finale's list grows if its words need more. */
+main > :first-child { align-self: start; min-height: clamp(18rem, 100dvh - 6.75rem, 52rem); }
 
 h1, h2 { margin: 0; font-family: var(--font-heading); font-weight: 500; letter-spacing: 0; }
 h1 { font-size: 1.75rem; }
@@ -60,18 +62,26 @@ h2 { font-size: 2.2rem; line-height: 1.1; text-wrap: balance; outline: none; }
 .one-row .primary { flex: 3 1 auto; }
 .actions .primary:enabled:hover { background: #ffd883; }
 
-@media (max-width: 56rem) and (orientation: portrait), (max-width: 40rem) {
+@media (max-width: 56rem) {
   .page { gap: 0.6rem; padding: 0.7rem 0.8rem 1.5rem; }
-  main { grid-template-columns: minmax(0, 1fr); align-content: start; gap: 0; }
-  main > :first-child { height: max(18rem, 47svh); }
 
-  /* A finger needs all the slider that it can get. */
-  main > .searching:first-child { height: max(18rem, 100svh - 22.35rem); }
-  .searching + .panel :is(.eyebrow, .best) { display: none; }
+  /* The stage needs this much width for the names of six steps. */
+  main { grid-template-columns: minmax(17.5rem, 1fr) minmax(0, 20rem); gap: 0.8rem; }
 
-  .panel { gap: 0.75rem; padding: 1rem 0.3rem 0; }
+  .panel { gap: 0.75rem; padding: 0 0.3rem; }
   h1 { font-size: 1.25rem; }
   h2 { font-size: 1.65rem; }
+}
+
+@media (max-width: 56rem) and (orientation: portrait), (max-width: 40rem) {
+  main { grid-template-columns: minmax(0, 1fr); align-content: start; gap: 0; }
+  main > :first-child { min-height: max(18rem, 47svh); }
+
+  /* A finger needs all the slider that it can get. */
+  main > .searching:first-child { min-height: max(18rem, 100svh - 22.35rem); }
+  .searching + .panel :is(.eyebrow, .best) { display: none; }
+
+  .panel { padding-top: 1rem; }
 }
 
 @media (prefers-reduced-motion: reduce) {

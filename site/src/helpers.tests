@@ -80,7 +80,10 @@ pub fn scroll_down(tab: BrowserTab, pixels: Int) { tab.scroll_by(css("main"), 0.
 // The page has to suit any screen of 320 by 568 or larger, upright or on its side. These are the
 // two smallest, and then `count` that are drawn, most of them the size of a phone.
 pub fn draw_screens(edit rng: Rng, count: Int) -> List<Screen> {
-  var screens: List<Screen> = [Screen { width: 320, height: 568 }, Screen { width: 568, height: 320 }]
+  var screens: List<Screen> = [
+    Screen { width: 320, height: 568 },
+    Screen { width: 568, height: 320 },
+  ]
   for _ in 0..count {
     spread = if rng.chance(0.75) { 200 } else { 1000 }
     (short, long) = (320 + rng.below(spread), 568 + rng.below(2 * spread))

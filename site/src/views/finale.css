@@ -1,6 +1,6 @@
 .songs {
   display: grid;
-  grid-auto-rows: minmax(0, 1fr);
+  grid-auto-rows: 1fr;
   container-type: inline-size;
   margin: 0;
   padding: 0;
@@ -10,7 +10,7 @@
   box-shadow: 0 0 0 1px #ffffff14;
 }
 
-li { display: flex; align-items: center; gap: 4cqw; margin: 0; padding: 0 4cqw; }
+li { display: flex; align-items: center; gap: 4cqw; margin: 0; padding: 0.3rem 4cqw; }
 li + li { border-top: 1px solid #ffffff12; }
 li > div { display: grid; }
 li b { font: clamp(1rem, 3.2cqw, 1.6rem) / 1.25 var(--font-heading); }

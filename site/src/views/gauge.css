@@ -13,9 +13,12 @@
   left: calc(100% + 1.9em);
   width: max(36px, 8cqw);
   line-height: 1.05;
-  translate: 0 -55%;
   text-shadow: 0 0 6px #1a1026;
 }
+
+/* These two lean apart, since a climb of one can bring their lines close together. */
+.first span { translate: 0 -25%; }
+.last span { translate: 0 -80%; }
 
 .yours { border-top-style: solid; color: var(--yours); animation: drift 1.4s 0.6s backwards; }
 

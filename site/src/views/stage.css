@@ -81,3 +81,6 @@
 }
 
 .notice { position: absolute; z-index: 2; inset: 22% 0.8rem auto; display: flex; justify-content: center; max-width: 26rem; margin: auto; }
+
+/* A result has no lyrics while it shows a message, but it does have the gauge's labels. */
+.revealed .notice { top: 0.5rem; font-size: 0.9rem; }
