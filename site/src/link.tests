@@ -1,0 +1,68 @@
+import test_tabs { BrowserTab, css, open_tab, wait }
+import ./helpers { FakeSpeakers, Screen, open_on, play_song }
+import ./sound/speakers { Speakers }
+
+with test_tabs, Speakers = FakeSpeakers {}
+
+const warning = "This link is damaged, so these may not be your friend's songs. Ask for it again."
+
+fn warns(tab: BrowserTab) -> Bool { tab.has_text(css("[role=status]"), warning) }
+
+test "a damaged link opens a concert and says so, until its song is started" {
+  set_time_limit(2m)
+  screen = Screen { width: 568, height: 320 }
+  tab = open_on(screen, "/?concert={each("16.", "16)", "", "0", "100000")}")
+  for pause in [0s, 1m] {
+    wait(pause)
+    expect tab.is_visible("Song 1 of 5 · 1 lift")
+    expect warns(tab) and screen.shows(tab, css("p", text: warning))
+  }
+
+  tab.click("Hear the choir")
+  expect not warns(tab) and tab.is_visible("This is home.")
+  tab.click("Stop")
+  expect not warns(tab)
+}
+
+test "an address that works says nothing" {
+  tab = open_tab(
+    each("/", "/?practice", "/?concert=16", "/?concert=99999", "/?concert=16&from=chat")
+  )
+  wait(2s)
+  expect tab.is_visible("Hear the choir") and not warns(tab)
+}
+
+test "a damaged link opens the tab's own concert as it was, until a new one is started" {
+  set_time_limit(2m)
+  tab = open_tab("/")
+  play_song(tab, 0)
+  (answers, history) = (tab.stored(:session, "bookmark"), tab.stored(:local, "history"))
+  tab.visit("/?concert=x")
+  expect tab.is_visible("Song 2 of 5 · 2 lifts") and warns(tab)
+  expect tab.stored(:session, "bookmark") == answers and tab.stored(:local, "history") == history
+
+  for song in 2..=5 {
+    play_song(tab, 0)
+    tab.click(if song < 5 { "Next song" } else { "See how you did" })
+  }
+
+  tab.visit("/?concert=x")
+  expect tab.is_visible("You found home in 0 of 5 songs.") and warns(tab)
+  tab.click("New concert")
+  expect tab.is_visible("Song 1 of 5 · 1 lift") and not warns(tab)
+}
+
+test "going into practice ends the warning" {
+  tab = open_tab("/?concert=x")
+  expect warns(tab)
+  tab.click("Practice")
+  expect not warns(tab)
+}
+
+test "a damaged link to practice says so, until a song is started or practice is left" {
+  tab = open_tab("/?concert=x&practice")
+  tab.type("Guide", "Off")
+  expect tab.is_visible("Practice · 1 lift, Off") and warns(tab)
+  tab.click(each("Hear the choir", "Back to the concert"))
+  expect not warns(tab)
+}
