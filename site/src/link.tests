@@ -1,5 +1,8 @@
+import random
 import test_tabs { BrowserTab, css, open_tab, wait }
-import ./helpers { FakeSpeakers, Screen, open_on, play_song }
+import ./concert { Concert, Number }
+import ./helpers { FakeSpeakers, Screen, draw_screens, last_score, open_on, play_song }
+import ./sound/score { Score }
 import ./sound/speakers { Speakers }
 
 with test_tabs, Speakers = FakeSpeakers {}
@@ -65,4 +68,46 @@ test "a damaged link to practice says so, until a song is started or practice is
   expect tab.is_visible("Practice · 1 lift, Off") and warns(tab)
   tab.click(each("Hear the choir", "Back to the concert"))
   expect not warns(tab)
+}
+
+// What a chat, a mail or a slip of the thumb can leave beside a link's number.
+table Scrap  | text: Str {
+  stop       | "."
+  bracket    | ")"
+  space      | "%20"
+  unseen     | "%E2%80%8B"
+  bad_escape | "%"
+  minus      | "-"
+  slash      | "/"
+  query      | "?from=chat"
+  fraction   | ".0"
+  exponent   | "e1"
+  too_many   | "100000000000000000000"
+}
+
+test "a link either plays its number's song and says nothing, or says that it's damaged" (
+  before: Scrap?,
+  number: Number,
+  after: Scrap?,
+) {
+  tab = open_tab("/?concert={before?.text else ""}{number}{after?.text else ""}")
+  is_whole = before is none and after is none
+  expect warns(tab) == not is_whole
+  tab.click("Hear the choir")
+  if is_whole {
+    expect last_score() == Score.of(Concert(number).song().phrases)
+  }
+}
+
+test "on any screen, the warning is in view as the page opens, whatever it opens on" {
+  set_time_limit(3m)
+  (answers, query) = each(("", ""), ("6000", ""), ("0,0,0,0,0", ""), ("", "&practice"))
+  tab = open_tab("/")
+  tab.store(:session, "bookmark", "\{\"number\":16,\"answers\":[{answers}]}")
+  var rng = random.new(answers.size + query.size)
+  for screen in draw_screens(edit rng, 3) {
+    tab.resize(screen.width, screen.height)
+    tab.visit("/?concert=x{query}")
+    expect warns(tab) and screen.shows(tab, css("p", text: warning))
+  }
 }
