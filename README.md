@@ -71,6 +71,22 @@ Where the ticket left a choice:
 - A message is wholly in view when it appears. The page scrolls to it if it has to, and no further.
 - No words overlap or are cut off. The finale's list grows to fit its rows, and the page scrolls down to them.
 
+## Damaged links
+
+If the address has a `concert` that isn't a number from 1 to 99999, the page doesn't guess. It opens what would open without one, and says "This link is damaged, so these may not be your friend's songs. Ask for it again." That stays until a song or a new concert is started, or practice is entered or left.
+
+**A link that's cut short to another concert's number can't be noticed.** `?concert=1234` for `?concert=12345` opens other songs, and says nothing.
+
+This must always hold:
+
+- A link with an unreadable number never passes for a friend's concert.
+
+Where the ticket left a choice:
+
+- The warning stays at the top of the screen while the page scrolls.
+- Pressing "Hear the choir" ends it, even if the sound then fails.
+- The damaged number stays in the address until practice or a new concert replaces it, so a reload before then warns again.
+
 ## Choices that the brief left open
 
 - An answer is home if it's less than 50 cents, or half a semitone, from the home note in any octave.

@@ -17,6 +17,9 @@
 
 :root, .dark { --background: light-dark(#fff, #120a1b); --popover: light-dark(#fff, #1e1229); }
 
+/* Whatever takes the focus is scrolled clear of the damaged link's warning. */
+:root:has(#damaged-link) { scroll-padding-top: 6.5rem; }
+
 .page {
   display: grid;
   grid-template-rows: auto 1fr;

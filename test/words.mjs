@@ -13,8 +13,9 @@ const screens = sizes.flatMap(([short, long]) => [[short, long], [long, short]])
 
 // This runs in the page, and lists the words that can't be read.
 function misprints() {
+  scrollTo(0, 0)
   const lines = []
-  const texts = document.createTreeWalker(document.querySelector(".page"), NodeFilter.SHOW_TEXT)
+  const texts = document.createTreeWalker(document.body, NodeFilter.SHOW_TEXT)
   while (texts.nextNode()) {
     const node = texts.currentNode, owner = node.parentElement, words = node.data.trim()
     if (!words || !owner.checkVisibility({ opacityProperty: true })) continue
@@ -37,7 +38,7 @@ function misprints() {
 
   // Whatever has a background or an edge has to hold its own words, and keep clear of the rest.
   // Only the steps lie behind other words, such as the lyrics.
-  const frames = [...document.querySelectorAll(".page, .page :not(svg *, .gauge > *)")].filter(element => {
+  const frames = [...document.querySelectorAll("body :not(svg *, .gauge > *)")].filter(element => {
     const { backgroundColor, borderTopWidth, overflow } = getComputedStyle(element)
     const isFrame = backgroundColor !== "rgba(0, 0, 0, 0)" || borderTopWidth !== "0px" || overflow !== "visible"
     return (isFrame || element.matches(".page")) && lines.some(line => element.contains(line.owner))
@@ -123,6 +124,7 @@ const visits = [
     { press: "See how you did" }, look("a finale"),
   ]],
   ["/?concert=16", [6300, 6000, 6600, 6000, 6900], [look("another finale")]],
+  ["/?concert=16.", [], [look("a damaged link")]],
   ["/?practice", [], [
     look("practice"), hear, { played: 70 }, look("practice's question"),
     ...answer(0), look("practice's result"),

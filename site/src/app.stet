@@ -10,6 +10,7 @@ import ./soloist
 import ./sound/speakers { Speakers, WebAudio }
 import ./tally { History }
 import ./views/finale { Finale }
+import ./views/link_warning { LinkWarning }
 import ./views/panel { Panel }
 import ./views/progress { Progress }
 import ./views/stage { Stage }
@@ -43,6 +44,7 @@ claim never uses saved.count_practice except [practice.answer]
 claim never uses Standing.count except [saved.count_practice]
 
 view Page() {
+  if game.warns_of_link { <LinkWarning/> }
   <div class="page dark">
     <header>
       <h1>"Remember the " <em>"First Key"</em></h1>

@@ -21,6 +21,9 @@ pub var current = first_concert()
 pub var phase = first_phase(@current)
 pub var slid: Slide = 0
 
+// The address has a concert that can't be read, and the listener hasn't yet moved on.
+pub var warns_of_link = router.query("concert") is not none and number_in_address() is none
+
 // Nobody should answer with a note that they haven't heard.
 pub var has_heard_voice = false
 
@@ -76,7 +79,7 @@ task catch_up {
 
 // The address says when practice is on, so that a reload stays there and a friend's link doesn't.
 task resume_practice {
-  if router.query("practice") is not none { start_practice() }
+  if router.query("practice") is not none { open_practice() }
 }
 
 task follow_other_tabs {
@@ -109,6 +112,7 @@ pub action listen() {
   restart if running
 
   @phase = :listening
+  @warns_of_link = false
   practice.note_begun()
   guide = if @first_outcome is none {
     practice.current?.level.guide else Guide.off
@@ -262,6 +266,11 @@ pub fn go_on() {
 }
 
 pub fn start_practice() {
+  @warns_of_link = false
+  open_practice()
+}
+
+fn open_practice() {
   if number_in_address() is some(number) {
     router.replace("?concert={number}&practice")
   } else {
@@ -284,6 +293,7 @@ pub fn choose_level(level: Level) {
 }
 
 pub fn leave_practice() {
+  @warns_of_link = false
   if number_in_address() is some(number) {
     router.replace("?concert={number}")
   } else {
@@ -296,6 +306,8 @@ pub fn leave_practice() {
 }
 
 pub fn new_concert() {
+  @warns_of_link = false
+
   // Otherwise a reload would go back to the concert that a friend had linked to.
   if router.query("concert") is not none { router.replace("?") }
   @current = unanswered_concert()

@@ -1,7 +1,7 @@
 import random
-import test_tabs { BrowserTab, css, open_tab, wait }
+import test_tabs { BrowserTab, css, open_tab, role, wait }
 import ./concert { Concert, Number }
-import ./helpers { FakeSpeakers, Screen, draw_screens, last_score, open_on, play_song }
+import ./helpers { FakeSpeakers, Screen, draw_screens, last_score, open_on, play_song, scroll_down }
 import ./sound/score { Score }
 import ./sound/speakers { Speakers }
 
@@ -9,7 +9,7 @@ with test_tabs, Speakers = FakeSpeakers {}
 
 const warning = "This link is damaged, so these may not be your friend's songs. Ask for it again."
 
-fn warns(tab: BrowserTab) -> Bool { tab.has_text(css("[role=status]"), warning) }
+fn warns(tab: BrowserTab) -> Bool { tab.count(role(:alert), showing: warning) == 1 }
 
 test "a damaged link opens a concert and says so, until its song is started" {
   set_time_limit(2m)
@@ -19,6 +19,7 @@ test "a damaged link opens a concert and says so, until its song is started" {
     wait(pause)
     expect tab.is_visible("Song 1 of 5 · 1 lift")
     expect warns(tab) and screen.shows(tab, css("p", text: warning))
+    expect tab.bounding_box(css("h1")).y >= tab.bounding_box(role(:alert)).height
   }
 
   tab.click("Hear the choir")
@@ -108,6 +109,21 @@ test "on any screen, the warning is in view as the page opens, whatever it opens
   for screen in draw_screens(edit rng, 3) {
     tab.resize(screen.width, screen.height)
     tab.visit("/?concert=x{query}")
+    expect warns(tab) and screen.shows(tab, css("p", text: warning))
+  }
+}
+
+// A result is taller than the screen that its reload opens on.
+test "the warning is in view after a reload, however far the page had been scrolled" {
+  set_time_limit(2m)
+  screen = Screen { width: 320, height: 568 }
+  tab = open_on(screen, "/?concert=x")
+  play_song(tab, 0)
+  scroll_down(tab, 2000)
+  wait(1s)
+  tab.reload()
+  for pause in [100ms, 2s] {
+    wait(pause)
     expect warns(tab) and screen.shows(tab, css("p", text: warning))
   }
 }
