@@ -60,6 +60,31 @@ test "the headline and the pull agree about a note that's between the last key a
   expect tab.is_visible("Your memory followed the choir all the way up to G.")
 }
 
+// The song climbs from C to E♭, and each pair of answers is one note, reached from either side.
+test "a headline says where the answer is, whichever way the voice slid there" {
+  set_time_limit(2m)
+  (cents, headline, pull) = each(
+    (700, "Just below the staircase.", "0%"),
+    (-500, "Just below the staircase.", "0%"),
+    (-1000, "Just above the staircase.", "100%"),
+    (200, "Just above the staircase.", "100%"),
+    (-300, "Right on the note.", "0%"),
+    (900, "Right on the note.", "0%"),
+  )
+
+  tab = open_tab("/?concert=16")
+  play_song(tab, cents)
+  expect tab.texts(css("h2")) == [headline] and tab.texts(css(".pull strong")) == [pull]
+
+  for _ in 0..4 {
+    tab.click("Next song")
+    play_song(tab, 0)
+  }
+
+  tab.click("See how you did")
+  expect tab.texts(css(".songs li:first-child b")) == [headline, pull]
+}
+
 test "the choir climbs the staircase again after an answer, and whenever it's asked to" {
   tab = open_tab(known_concert)
   play_song(tab, -100)
