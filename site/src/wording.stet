@@ -94,6 +94,18 @@ pub proof fn the_headline_agrees_with_the_pull(outcome: Outcome) {
   }
 }
 
+// An answer is put below or above the staircase just when its note is there, in any octave. Home's
+// neighbors and the last key's own note have headlines of their own.
+pub proof fn the_headline_says_where_the_note_is(outcome: Outcome) {
+  spec judged = outcome.verdict()
+  spec top = 100 * outcome.journey.climb()
+  spec is_apart = judged.miss.abs() > 100 and judged.step(outcome.journey) is none
+  claim (headline(outcome) == "Just below the staircase.")
+    == (is_apart and -200 <= judged.height < 0)
+  claim (headline(outcome) == "Just above the staircase.")
+    == (is_apart and top < judged.height <= top + 200)
+}
+
 pub fn route(journey: Journey) -> Text {
   claim result.starts_with(
     pitch.name(journey.opening) + journey.lifts.map(lift => " + {lift}").join("") + " semitone"

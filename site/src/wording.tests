@@ -1,3 +1,6 @@
+import random
+import ./slide
+
 // The song climbs from D, through F, to G.
 fn answered(answer: pitch.Pitch) -> Outcome {
   Outcome { journey: Journey.of(2, [3, 2]) else panic("it's a valid journey"), answer }
@@ -13,6 +16,19 @@ test "the headline says where the answer landed" {
   expect headline(answered(6800)) == "You kept on climbing."
   expect headline(answered(7000)) == "You left the staircase."
   expect headline(answered(6000)) == "You came down too far."
+}
+
+// The slider reaches each note from both sides, so a word for a movement would be wrong for one.
+test "no headline says which way the voice slid" (seed: u32) {
+  var rng = random.new(seed)
+  journey = Journey.random(edit rng, 1 + rng.below(5))
+  for cents in -1200..=0 by 10 {
+    said = headline(Outcome { journey, answer: slide.pitch_at(journey, cents) })
+    expect said == headline(Outcome { journey, answer: slide.pitch_at(journey, cents + 1200) })
+    expect not ["up", "down", "climb", "rose", "fell", "came", "went", "kept"].any(
+      word => said.contains(word)
+    )
+  }
 }
 
 test "the account gives the miss from the nearest home note" {
