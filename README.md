@@ -128,6 +128,7 @@ These rules are about the notes that the page hands to its synthesizer. They don
 - Answers that are whole octaves apart get the same verdict. One counts as home just when it's less than 50 cents away, and its miss is the distance to the closest home note.
 - Every answer is read in the octave that's closest to the staircase. Its pull is its share of the climb to the nearest percent, stays at 0% or 100% for two semitones past either end, and isn't given beyond that. The last key's note has a pull of 100%, and never counts as home.
 - The headline and the pull's sentence agree with that figure. For instance, "You found home." comes with under 50%, and "The last chorus got you." with 50% or more.
+- "Just below the staircase." and "Just above the staircase." are said just when the note is within two semitones beyond that end, in any octave, unless it's within a semitone of home or is named as a step's note. That no headline says which way the voice slid is only tested.
 - The middle of the slider is the last key's note, and home can be reached exactly from there, going either down or up. That each question starts in the middle is only tested.
 - A result names the opening key as home, and its sum has the opening key, each lift and the final key.
 - The finale's counts and totals are those of its answers.

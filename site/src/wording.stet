@@ -33,8 +33,8 @@ pub fn headline(outcome: Outcome) -> Text {
     some(step) => "Lift {step} stayed with you."
     none if verdict.miss.abs() <= semitone => "Just next door."
     none if verdict.pull is none => "You left the staircase."
-    none if verdict.pull == 0 => "You came down too far."
-    none if verdict.pull == 100 => "You kept on climbing."
+    none if verdict.pull == 0 => "Just below the staircase."
+    none if verdict.pull == 100 => "Just above the staircase."
     none => "Caught between keys."
   }
 }
@@ -84,10 +84,10 @@ pub proof fn the_headline_agrees_with_the_pull(outcome: Outcome) {
     some(share) => match said[..] {
       "Right on the note." => share <= 10
       "You found home." => share < 50
-      "You came down too far." => share == 0
+      "Just below the staircase." => share == 0
       "Just next door." => share <= 50
       "The last chorus got you." => share >= 50
-      "You kept on climbing." => share == 100
+      "Just above the staircase." => share == 100
       "You left the staircase." => false
       else => 0 < share < 100
     }

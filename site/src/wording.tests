@@ -13,9 +13,9 @@ test "the headline says where the answer landed" {
   expect headline(answered(6400)) == "Caught between keys."
   expect headline(answered(6500)) == "Lift 1 stayed with you."
   expect headline(answered(6700)) == "The last chorus got you."
-  expect headline(answered(6800)) == "You kept on climbing."
+  expect headline(answered(6800)) == "Just above the staircase."
   expect headline(answered(7000)) == "You left the staircase."
-  expect headline(answered(6000)) == "You came down too far."
+  expect headline(answered(6000)) == "Just below the staircase."
 }
 
 // The slider reaches each note from both sides, so a word for a movement would be wrong for one.
