@@ -1,5 +1,6 @@
-import test_tabs { BrowserTab, css, wait }
-import ../helpers { FakeSpeakers, Screen, open_on, scroll_down }
+import random
+import test_tabs { BrowserTab, css, open_tab, wait }
+import ../helpers { FakeSpeakers, Screen, draw_screens, open_on, scroll_down, try_again }
 import ../sound/speakers { Speakers }
 
 with test_tabs, Speakers = FakeSpeakers {}
@@ -43,5 +44,44 @@ test "on a desktop, none of those presses scrolls the page" {
     tab.click(press)
     expect page_top(tab) == 0.0
     if press == "Hear the choir" { wait(30s) }
+  }
+}
+
+// Between them, these begin a song or a replay in every way that there is.
+const presses: List<Text> = [
+  "Hear the choir",
+  "This is home",
+  replay,
+  try_again,
+  "Lost it? Start this song again",
+]
+
+test "on any screen, whatever begins comes into view, and nothing moves if it was in view" {
+  set_time_limit(3m)
+  (number, is_far_down) = (each(0..7), each(false, true))
+  var rng = random.new(number)
+  screen = draw_screens(edit rng, 5)[number]
+
+  // A best score puts practice's heading lower than a concert's.
+  tab = open_tab("/")
+  tab.store(:local, "standing", `{"level":{"lifts":1,"guide":"part"},"best":5}`)
+  tab.resize(screen.width, screen.height)
+  tab.visit(if rng.chance(0.5) { "/?practice" } else { "/?concert=16" })
+  tab.set_frame_rate(4)
+
+  for press in presses {
+    if tab.is_visible("Stop") {
+      wait(30s)
+      tab.click("Hear the voice")
+    }
+
+    scroll_down(tab, -2000)
+    scroll_down(tab, if is_far_down { rng.below(800) } else { rng.below(50) })
+    (was_in_view, was_at) = (shows_choir(screen, tab), page_top(tab))
+
+    // A click would scroll to its button first.
+    tab.fire_event(press, "click")
+    expect shows_choir(screen, tab)
+    if was_in_view { expect page_top(tab) == was_at }
   }
 }
