@@ -70,6 +70,13 @@ Where the ticket left a choice:
 
 - A message is wholly in view when it appears. The page scrolls to it if it has to, and no further.
 - No words overlap or are cut off. The finale's list grows to fit its rows, and the page scrolls down to them.
+- Whenever a song or a replay begins, the whole stage and the heading are in view. If they already are, nothing moves, and afterward the page can be scrolled freely.
+
+Where the ticket left a choice:
+
+- A phone on its side has the words beside the stage, since it's too low for both one above the other.
+- "Waiting for sound…" brings the page back to the stage, even if it was scrolled away during the song.
+- Pressing a step, or "Home", "Yours" or "Last key", isn't a replay, and doesn't scroll. Nor does the guide's sign.
 
 ## Damaged links
 

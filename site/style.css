@@ -31,6 +31,12 @@
   color: #f7efe6;
 }
 
+/* A song's panel can be shorter than the one before it. A page that's been scrolled keeps the height
+   of its header to spare, so that it doesn't jump back then. */
+:root { container-type: scroll-state; }
+@container scroll-state(scrollable: top) { .page { --spare: 5rem; } }
+.page:has(.listening, .revealed) { min-height: calc(100dvh + var(--spare, 0px)); }
+
 .page > header { display: flex; align-items: center; justify-content: space-between; gap: 1rem; }
 main { display: grid; grid-template-columns: minmax(0, 1fr) 22.5rem; gap: 2.25rem; }
 
@@ -72,11 +78,13 @@ h2 { font-size: 2.2rem; line-height: 1.1; text-wrap: balance; outline: none; }
   main { grid-template-columns: minmax(17.5rem, 1fr) minmax(0, 20rem); gap: 0.8rem; }
 
   .panel { gap: 0.75rem; padding: 0 0.3rem; }
+  .searching + .panel button { padding-inline: 0.5rem; }
   h1 { font-size: 1.25rem; }
   h2 { font-size: 1.65rem; }
 }
 
-@media (max-width: 56rem) and (orientation: portrait), (max-width: 40rem) {
+/* A phone on its side keeps two columns, since it's too low for a heading under the stage. */
+@media (max-width: 56rem) and (orientation: portrait), (max-width: 35rem) {
   main { grid-template-columns: minmax(0, 1fr); align-content: start; gap: 0; }
   main > :first-child { min-height: max(18rem, 47svh); }
 

@@ -59,6 +59,14 @@ function misprints() {
     }
   }
 
+  // A select draws its own words, and cuts them off if it's squeezed.
+  for (const select of document.querySelectorAll("select")) {
+    const given = select.offsetWidth
+    select.style.cssText = "flex: none; width: max-content; max-width: none"
+    if (select.offsetWidth > given + 1) found.push(`"${select.selectedOptions[0].text}" is squeezed`)
+    select.style.cssText = ""
+  }
+
   const { scrollWidth, clientWidth } = document.documentElement
   return scrollWidth > clientWidth ? [...found, "the page scrolls sideways"] : found
 }

@@ -108,11 +108,19 @@ fn unanswered_concert() -> Concert {
 
 fn current_song() -> Song { practice.current?.song() else @current.song() }
 
+// Its button can be a long way below the choir. The stage and the heading fit on every screen
+// together, so the second scroll doesn't undo the first.
+fn show_choir() {
+  Window.scroll_into_view("heading")
+  Window.scroll_into_view("stage")
+}
+
 pub action listen() {
   restart if running
 
   @phase = :listening
   @warns_of_link = false
+  show_choir()
   practice.note_begun()
   guide = if @first_outcome is none {
     practice.current?.level.guide else Guide.off
@@ -246,7 +254,10 @@ action sing_again(phrases: List<Phrase>) {
   await performance.perform(phrases) catch NoSound(_) { performance.stop(performance.step) }
 }
 
-pub fn replay_journey() { sing_again(replay.journey(current_song())) }
+pub fn replay_journey() {
+  show_choir()
+  sing_again(replay.journey(current_song()))
+}
 
 pub fn audition(step: Int) {
   shown = @outcome else return

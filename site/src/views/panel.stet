@@ -70,7 +70,7 @@ view Listening() {
     :replay => return
   }
 
-  <h2>{title}</h2>
+  <h2 id="heading">{title}</h2>
   <p class="advice">{advice}</p>
   <div class="actions">
     <button on.click={game.go_to_start()}><Icon name={icons.square}/>"Stop"</button>

@@ -11,7 +11,12 @@ pub view Result() {
   outcome = game.outcome else return
 
   // The heading takes the focus, so that it's read out, and a second Enter doesn't skip it.
-  <h2 tabindex="-1" autofocus aria-describedby={if game.uncounted is not none { "uncounted" }}>
+  <h2
+    id="heading"
+    tabindex="-1"
+    autofocus
+    aria-describedby={if game.uncounted is not none { "uncounted" }}
+  >
     {wording.headline(outcome)}
   </h2>
   if game.uncounted is not none { <span id="uncounted" class="badge">"Not counted"</span> }
@@ -35,7 +40,7 @@ pub view Result() {
       <Icon name={icons.arrow_right}/>
     </button>
     if not outcome.verdict().is_home() {
-      <button on.click={retry()}><Icon name={icons.life_buoy}/>"Try it with the guide"</button>
+      <button on.click={game.retry()}><Icon name={icons.life_buoy}/>"Try it with the guide"</button>
     }
     <button on.click={game.replay_journey()}>
       <Icon name={icons.rotate_ccw}/>"Replay the journey"
@@ -46,13 +51,6 @@ pub view Result() {
     "Press any step to hear your note in that key. "
     "A semitone is one piano key to the next, and has 100 cents."
   </p>
-}
-
-// On a phone this button is a long way below the stage, which has the song or says why it can't
-// play.
-fn retry() {
-  Window.scroll("html", 0, 0)
-  game.retry()
 }
 
 view NoteButton(label: Str, note: Pitch, ...button) {

@@ -13,7 +13,7 @@ pub view Stage() {
   live revealed = game.outcome.map(outcome => staircase.revealed(outcome))
   live steps = @revealed?.steps else staircase.veiled(game.journey.lifts.size)
 
-  <div class="stage {game.phase.name}">
+  <div id="stage" class="stage {game.phase.name}">
     <Nave step={performance.step} is_dim={@revealed is not none}/>
     <div class="stairs">
       for step in @steps { <Stair step={step}/> }
