@@ -39,9 +39,7 @@
 
 .page > header { display: flex; align-items: center; justify-content: space-between; gap: 1rem; }
 main { display: grid; grid-template-columns: minmax(0, 1fr) 22.5rem; gap: 2.25rem; }
-
-/* The stage is just this tall, and the finale's list grows if its words need more. */
-main > :first-child { align-self: start; min-height: clamp(18rem, 100dvh - 6.75rem, 52rem); }
+main > :first-child { --height: clamp(18rem, 100dvh - 6.75rem, 52rem); }
 
 h1, h2 { margin: 0; font-family: var(--font-heading); font-weight: 500; letter-spacing: 0; }
 h1 { font-size: 1.75rem; }
@@ -86,10 +84,10 @@ h2 { font-size: 2.2rem; line-height: 1.1; text-wrap: balance; outline: none; }
 /* A phone on its side keeps two columns, since it's too low for a heading under the stage. */
 @media (max-width: 56rem) and (orientation: portrait), (max-width: 35rem) {
   main { grid-template-columns: minmax(0, 1fr); align-content: start; gap: 0; }
-  main > :first-child { min-height: max(18rem, 47svh); }
+  main > :first-child { --height: max(18rem, 47svh); }
 
   /* A finger needs all the slider that it can get. */
-  main > .searching:first-child { min-height: max(18rem, 100svh - 22.35rem); }
+  main > .searching:first-child { --height: max(18rem, 100svh - 22.35rem); }
   .searching + .panel :is(.eyebrow, .best) { display: none; }
 
   .panel { padding-top: 1rem; }

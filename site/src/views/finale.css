@@ -2,6 +2,8 @@
   display: grid;
   grid-auto-rows: 1fr;
   container-type: inline-size;
+  align-self: start;
+  min-height: var(--height);
   margin: 0;
   padding: 0;
   overflow: hidden;

@@ -85,3 +85,12 @@ test "on any screen, whatever begins comes into view, and nothing moves if it wa
     if was_in_view { expect page_top(tab) == was_at }
   }
 }
+
+test "a tall stage has the lyrics under the steps' names, and a low one has them at its top" {
+  set_time_limit(2m)
+  (height, is_under) = each((800, true), (400, false))
+  tab = open_on(Screen { width: 1280, height }, "/?concert=16")
+  tab.click("Hear the choir")
+  name = tab.bounding_box(css(".occupied b"))
+  expect (tab.bounding_box(css(".lyrics")).y >= name.y + name.height) == is_under
+}
