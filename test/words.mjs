@@ -7,7 +7,7 @@ import { rate, withBrowser } from "./recording.mjs"
 const sizes = [
   [320, 568], [320, 900], [360, 640], [360, 641], [360, 740], [375, 667], [390, 664], [390, 844],
   [414, 896], [414, 897], [560, 568], [568, 568], [600, 640], [640, 700], [768, 1024], [800, 1280], [896, 1100],
-  [897, 1100], [1080, 1920],
+  [897, 1100], [1080, 1920], [320, 2000],
 ]
 const screens = sizes.flatMap(([short, long]) => [[short, long], [long, short]])
 

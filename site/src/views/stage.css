@@ -34,7 +34,7 @@
   transition: height 0.8s, background-color 0.6s, border-color 0.6s;
 }
 
-.stair b { font: 600 clamp(1rem, 3.6cqw, 1.9rem) / 1.15 var(--font-heading); }
+.stair b { font: 600 clamp(1rem, min(3.6cqw, 7cqh), 1.9rem) / 1.15 var(--font-heading); }
 .stair small { font-size: clamp(0.72rem, 1.8cqw, 0.92rem); color: inherit; }
 .stair.occupied { border-color: #fbe9c6; background-color: #7b3f78; color: #fff; }
 .stair:enabled:hover { background-color: #8f4b8b; }
