@@ -68,7 +68,7 @@ Where the ticket left a choice:
 
 "Every screen" is 320 by 568 pixels or larger, upright or on its side. These must always hold:
 
-- A message is wholly in view when it appears. The page scrolls to it if it has to, and no further.
+- A message is wholly in view when it appears. The page scrolls to it if it has to.
 - No words overlap or are cut off. The finale's list grows to fit its rows, and the page scrolls down to them.
 - Whenever a song or a replay begins, the whole stage and the heading are in view. If they already are, nothing moves, and afterward the page can be scrolled freely.
 
@@ -77,6 +77,7 @@ Where the ticket left a choice:
 - A phone on its side has the words beside the stage, since it's too low for both one above the other.
 - "Waiting for sound…" brings the page back to the stage, even if it was scrolled away during the song.
 - Pressing a step, or "Home", "Yours" or "Last key", isn't a replay, and doesn't scroll. Nor does the guide's sign.
+- A toast, and the notice that storage is full, float over the foot of the page until they go or are dismissed.
 
 ## Damaged links
 
@@ -173,7 +174,11 @@ These rules only hold within one tab. In another tab or browser the same songs c
   - test/silent.mjs checks that the page says when Web Audio is missing, refused or closed, and that the next press plays the song.
   - test/stalled.mjs checks that the page waits while the sound is held up, and says so.
   - test/closing.mjs records an amen after each of the eleven climbs, with the organ and the last chorus's echo. In each chord, the home note has to have under 2% of the power from E2 to C7. The first chord's notes all have to be heard, and the closing chord's have to be the three loudest. slow/every_closing.mjs does that from all twelve keys, and is run by hand. The most that it has found is 0.7%.
-- What the page shows and does: the staircase's shape, the other words, that the amen's screen reads the same after every climb, when the sound's two messages come and go, the averages, the history, the slider and interrupted gestures. Both messages are in a status region for screen readers, but haven't been tried with one.
+- That a damaged link says so, on every screen that it can open on, and that a whole link plays its own songs and says nothing.
+- The layout, in Chromium:
+  - That messages, the stage and the heading are in view, on the smallest screens and on others that are drawn at random, from different scrolls. A browser without CSS's `scroll-state` queries may jump back by up to the header's height as a song begins.
+  - test/words.mjs measures the words of each scene in the built page, on 40 screens, for overlaps and cuts. A device's own fonts may be wider.
+- What the page shows and does: the staircase's shape, the other words, that the amen's screen reads the same after every climb, when the sound's two messages come and go, the averages, the history, the slider and interrupted gestures. Both messages are in a status region for screen readers, and the damaged link's is an alert, but none has been tried with one.
 
 Saved answers, the saved level, and the number in a link, are checked for range each time that they're read.
 
@@ -192,4 +197,4 @@ It's all in site/src.
 
 To drive the page with `stet eval`, give it site/src/app.tests, whose speakers are fakes. The real ones keep their own time, which a simulated `wait` doesn't move.
 
-The page uses Stet's look, with its switch, and its icons and toasts. The sound's two messages aren't toasts, since the page has to take them down as soon as the sound works. It leaves widgets/range_slider, which is for two thumbs, and widgets/shortcuts, since the only keys are the slider's own. It leaves extra/data_table too, because the finale is a list of five pictures in the order that they were sung, with nothing to sort or filter.
+The page uses Stet's look, with its switch, and its icons and toasts. The sound's two messages and the damaged link's aren't toasts, since the page has to take them down itself, as soon as the sound works or the listener moves on. It leaves widgets/range_slider, which is for two thumbs, and widgets/shortcuts, since the only keys are the slider's own. It leaves extra/data_table too, because the finale is a list of five pictures in the order that they were sung, with nothing to sort or filter.
