@@ -177,7 +177,7 @@ These rules only hold within one tab. In another tab or browser the same songs c
 - That a damaged link says so, on every screen that it can open on, and that a whole link plays its own songs and says nothing.
 - The layout, in Chromium:
   - That messages, the stage and the heading are in view, on the smallest screens and on others that are drawn at random, from different scrolls. A browser without CSS's `scroll-state` queries may jump back by up to the header's height as a song begins.
-  - test/words.mjs measures the words of each scene in the built page, on 40 screens, for overlaps and cuts. A device's own fonts may be wider.
+  - test/words.mjs measures the words of each scene in the built page, on 39 screens, for overlaps and cuts. A device's own fonts may be wider.
 - What the page shows and does: the staircase's shape, the other words, that the amen's screen reads the same after every climb, when the sound's two messages come and go, the averages, the history, the slider and interrupted gestures. Both messages are in a status region for screen readers, and the damaged link's is an alert, but none has been tried with one.
 
 Saved answers, the saved level, and the number in a link, are checked for range each time that they're read.
