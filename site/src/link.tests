@@ -63,6 +63,29 @@ test "going into practice ends the warning" {
   expect not warns(tab)
 }
 
+test "going in and out of practice keeps a link's number, and nothing else of it" {
+  tab = open_tab("/?concert=16&from=chat")
+  tab.click("Practice")
+  expect tab.address() == "/?concert=16&practice"
+  tab.click("Back to the concert")
+  expect tab.address() == "/?concert=16"
+}
+
+test "a reload brings the warning back, until practice has replaced the damaged number" {
+  tab = open_tab("/?concert=x")
+  tab.click("Hear the choir")
+  tab.click("Stop")
+  expect not warns(tab)
+  tab.reload()
+  expect warns(tab)
+  tab.click("Practice")
+  expect tab.address() == "/?practice"
+  tab.reload()
+  expect not warns(tab)
+  tab.click("Back to the concert")
+  expect tab.address() == "/"
+}
+
 test "a damaged link to practice says so, until a song is started or practice is left" {
   tab = open_tab("/?concert=x&practice")
   tab.type("Guide", "Off")

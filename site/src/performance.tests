@@ -20,6 +20,7 @@ type Hundredths = Int where 0 <= it < 2519
 // `refused`, from 1, go silent at `refuse_at`.
 data TroubledSpeakers {
   stall_at: Duration = 1h,
+  stall_for: Duration = stall,
   refused: List<Int> = [],
   refuse_at: Duration = 0s,
   scores: Int = 0,
@@ -30,7 +31,7 @@ TroubledSpeakers is Speakers {
 
   fn progress(self, elapsed: Duration) -> Duration? {
     if @refused.has(@scores) and elapsed >= @refuse_at { return none }
-    elapsed - (elapsed - @stall_at).clamp(0s, stall)
+    elapsed - (elapsed - @stall_at).clamp(0s, @stall_for)
   }
 
   fn hold(self, _pitch: Pitch) {}
@@ -83,6 +84,14 @@ test "each press tries again, and the first that works plays the whole song"
   expect announced(tab) == []
 }
 
+test "a press ends a damaged link's warning, even if the sound is refused at once"
+    with Speakers = TroubledSpeakers { refused: [1] } {
+  tab = open_tab("/?concert=x")
+  expect tab.count(css("#damaged-link")) == 1
+  tab.click("Hear the choir")
+  expect tab.count(css("#damaged-link")) == 0 and announced(tab) == [refusal]
+}
+
 test "a replay that can't be played leaves the result as it is"
     with Speakers = TroubledSpeakers { refused: [2] } {
   tab = open_tab(known_concert)
@@ -91,6 +100,20 @@ test "a replay that can't be played leaves the result as it is"
   expect tab.stored(:local, "history") is not none
   tab.click("Next song")
   expect announced(tab) == []
+}
+
+test "a replay that's held up waits for the sound, and says nothing"
+    with Speakers = TroubledSpeakers { stall_at: 0s, stall_for: 5s } {
+  tab = open_tab("/?concert=16")
+  play_song(tab, 0)
+  always(() => is_quietly_on(tab, "C"), () => wait(5s))
+  expect becomes_true(5s, () => is_quietly_on(tab, "E♭"))
+}
+
+fn is_quietly_on(tab: BrowserTab, key: Str) -> Bool {
+  tab.texts(css(".occupied b")) == [key]
+    and tab.texts(css("h2")) == ["The last chorus got you."]
+    and announced(tab) == []
 }
 
 test "a song that's held up in its first chorus says that it's waiting"

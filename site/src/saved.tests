@@ -63,6 +63,19 @@ test "each address leads back to the songs that were answered there, in any orde
   }
 }
 
+test "a stored bookmark's own answers outrank its stale copy of them" {
+  tab = open_tab("/")
+  stored = `{"number":16,"answers":[6000,6000],"earlier":[[16,[6000]],[40,[6100]]]}`
+  tab.store(:session, "bookmark", stored)
+  tab.reload()
+  expect tab.is_visible("Song 3 of 5 · 3 lifts") and tab.count(css(".candles .flame")) == 1
+  tab.visit("/?concert=40")
+  expect tab.is_visible("Song 2 of 5 · 2 lifts") and tab.count(css(".candles .flame")) == 0
+  play_song(tab, 0)
+  tab.visit("/?concert=16")
+  expect tab.is_visible("Song 3 of 5 · 3 lifts") and tab.count(css(".candles .flame")) == 1
+}
+
 test "a finished concert is still finished after a new one has begun" {
   tab = open_tab(known_concert)
   tab.store(:session, "bookmark", `{"number":3,"answers":[5500,5300,6000,6000,6000]}`)

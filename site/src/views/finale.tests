@@ -33,6 +33,21 @@ test "the finale lists every song, and adds them up" {
   expect tab.attribute(css(".songs li:last-child path"), "d") == "M0 -39 h99"
 }
 
+// The songs climb 3, 5, 4, 7 and 7 semitones, so each answer is 250 cents flat of home.
+test "a concert whose answers are all off the staircase has no average pull" {
+  tab = open_tab("/?concert=135")
+  for i, cents in [650, 450, 550, 250, 250] {
+    play_song(tab, cents)
+    expect tab.texts(css("h2")) == ["You left the staircase."]
+    expect tab.has_text(css(".account"), "Your note was 2.5 semitones flat of home")
+    tab.click(if i < 4 { "Next song" } else { "See how you did" })
+  }
+
+  expect tab.is_visible("You found home in 0 of 5 songs.")
+  expect tab.texts(css(".songs .pull b")) == ["–", "–", "–", "–", "–"]
+  expect tab.texts(css("dd")) == ["–", "2.5 semitones"]
+}
+
 test "on a small phone, each row's words are whole, and within that row" {
   set_time_limit(2m)
   (width, height) = each((667, 375), (740, 360), (320, 568))

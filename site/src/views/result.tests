@@ -85,6 +85,23 @@ test "a headline says where the answer is, whichever way the voice slid there" {
   expect tab.texts(css(".songs li:first-child b")) == [headline, pull]
 }
 
+// The song is C + 1 semitone = D♭.
+test "after a climb of one, the headline and the pull change at each of their edges" {
+  (cents, headline, pull) = each(
+    (-50, "The last chorus got you.", "50%"),
+    (-60, "You found home.", "40%"),
+    (-200, "Just next door.", "0%"),
+    (-210, "Just below the staircase.", "0%"),
+    (-300, "Just below the staircase.", "0%"),
+    (-310, "You left the staircase.", "–"),
+  )
+
+  tab = open_tab("/?concert=40")
+  play_song(tab, cents)
+  expect tab.texts(css(".route")) == ["C + 1 semitone = D♭"]
+  expect tab.texts(css("h2")) == [headline] and tab.texts(css(".pull strong")) == [pull]
+}
+
 test "the choir climbs the staircase again after an answer, and whenever it's asked to" {
   tab = open_tab(known_concert)
   play_song(tab, -100)

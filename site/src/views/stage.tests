@@ -1,6 +1,9 @@
 import random
 import test_tabs { BrowserTab, css, open_tab, wait }
-import ../helpers { FakeSpeakers, Screen, draw_screens, open_on, scroll_down, try_again }
+import ../helpers {
+  FakeSpeakers, Screen, draw_screens, last_score, notes_held, open_on, play_song, scroll_down,
+  try_again,
+}
 import ../sound/speakers { Speakers }
 
 with test_tabs, Speakers = FakeSpeakers {}
@@ -45,6 +48,22 @@ test "on a desktop, none of those presses scrolls the page" {
     expect page_top(tab) == 0.0
     if press == "Hear the choir" { wait(30s) }
   }
+}
+
+test "pressing a note or a step doesn't scroll, even with the top of the stage out of view" {
+  set_time_limit(2m)
+  tab = open_on(Screen { width: 320, height: 568 }, "/?concert=16")
+  play_song(tab, 0)
+  scroll_down(tab, 150)
+  put_at = page_top(tab)
+  expect tab.bounding_box(css(".stage")).y < 0.0
+  for press in ["Home", "Yours", "Last key", "Hear your note in C"] {
+    tab.click(press)
+    wait(500ms)
+    expect page_top(tab) == put_at
+  }
+
+  expect notes_held() == [6300, 6000, 6300, 6300] and last_score().entries[0].lead == 6300
 }
 
 // Between them, these begin a song or a replay in every way that there is.

@@ -1,0 +1,29 @@
+#!/usr/bin/env node
+// If the browser refuses the clipboard, the built page shows the challenge's link, and leaves it up.
+// A page test's clipboard never refuses.
+import assert from "node:assert/strict"
+import { withBrowser } from "./recording.mjs"
+
+// This runs in the page.
+async function challenge() {
+  navigator.clipboard.writeText = async () => { throw new DOMException("No", "NotAllowedError") }
+  await find(".songs")
+  ;[...document.querySelectorAll("button")].find(it => it.textContent === "Challenge a friend").click()
+  const screens = []
+  for (const ms of [1000, 15_000]) {
+    await pause(ms)
+    screens.push(document.body.innerText)
+  }
+  return { origin: location.origin, screens }
+}
+
+const { origin, screens } = await withBrowser(runInTab => runInTab({
+  address: "/?concert=16",
+  bookmark: { number: 16, answers: Array(5).fill(6000) },
+  script: challenge,
+}))
+
+for (const screen of screens) {
+  assert.ok(screen.split("\n").includes(`Send them this link: ${origin}/?concert=16`), screen)
+  assert.doesNotMatch(screen, /copied/)
+}
