@@ -1,8 +1,11 @@
 import test_tabs { css, open_tab, wait }
 import ./concert { Concert }
-import ./helpers { FakeSpeakers, hear_song, known_concert, notes_held, voice }
-import ./pitch { Pitch }
+import ./helpers {
+  FakeSpeakers, any_answers, hear_song, known_concert, last_score, notes_held, open_after, song_of,
+  voice,
+}
 import ./sound/score { Score }
+import ./pitch
 
 with test_tabs, Speakers = FakeSpeakers {}
 
@@ -47,8 +50,7 @@ test "a link plays the five songs of its number, whatever is answered" {
   tab = open_tab("/?concert=135")
   for position in 0..5 {
     hear_song(tab)
-    song = Concert.resumed(135, List.filled(position, Pitch(6000))).song()
-    expect Speakers.play.calls.last()?.args.score == Score.of(song.phrases)
+    expect last_score() == Score.of(song_of(135, position).phrases)
     tab.type(voice, "{-100 - 70 * position}")
     tab.click("This is home")
     if position < 4 { tab.click("Next song") }
@@ -97,10 +99,8 @@ test "the chart follows the chords that are being sung" {
 
 // These songs climb three, seven and one.
 test "the amen reads the same whatever the climb" {
-  (number, answers, lifts) = each((16, "", 1), (135, "6000,6000,6000,6000", 5), (40, "", 1))
-  tab = open_tab("/?concert={number}")
-  tab.store(:session, "bookmark", "\{\"number\":{number},\"answers\":[{answers}]}")
-  tab.reload()
+  (number, lifts) = each((16, 1), (135, 5), (40, 1))
+  tab = open_after(number, any_answers(lifts - 1))
   tab.click("Hear the choir")
   wait(12s + 8160ms * lifts)
   for sung in ["?", "I"] {
@@ -113,10 +113,8 @@ test "the amen reads the same whatever the climb" {
 
 test "a double click moves on by just one screen, and every screen fits a small phone" {
   set_time_limit(3m)
-  tab = open_tab(known_concert)
+  tab = open_after(3, any_answers(4))
   tab.resize(340, 700)
-  tab.store(:session, "bookmark", `{"number":3,"answers":[6000,6000,6000,6000]}`)
-  tab.reload()
   tab.double_click("Hear the choir")
   expect tab.is_visible("This is home.") and not tab.overflows_horizontally(css("html"))
   wait(1m)

@@ -1,6 +1,7 @@
 import codec
 import sha256
 import ./chart
+import ./helpers { song_of }
 import ./song { Phrase, Syllable }
 import ./voicing { Part }
 
@@ -36,10 +37,6 @@ test "each answer stays with its own song, and the concert stops at the last" {
 
 // A link holds only a concert's number, so the music below is what people have already shared. If
 // one of these tests fails, their links now play something else: mend the code, and not the test.
-
-fn song_of(number: Number, position: Int) -> Song {
-  Concert.resumed(number, List.filled(position, Pitch(6000))).song()
-}
 
 fn keys_of(journey: Journey) -> Text {
   pitch.name(journey.opening) + journey.lifts.map(lift => " + {lift}").join("")

@@ -1,9 +1,9 @@
-import ./concert { Concert }
+import ./helpers { song_of }
 import ./replay
 import ./sound/score { Hum, Score }
 
 // It opens on B3, and has three lifts.
-fn third_song() -> Song { Concert.resumed(3, [6000, 6000]).song() }
+fn third_song() -> Song { song_of(3, 2) }
 
 test "each setting hums through its own share of the song" {
   (guide, hummed) = each(

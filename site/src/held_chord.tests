@@ -1,5 +1,8 @@
 import test_tabs { BrowserTab, css, open_tab, wait }
-import ./helpers { hear_song, last_score, notes_held, scores_played, try_again, voice }
+import ./helpers {
+  any_answers, bookmark_of, hear_song, last_score, notes_held, open_after, scores_played, try_again,
+  voice,
+}
 import ./pitch { Pitch }
 import ./sound/score { HeldChord, Score }
 import ./sound/speakers { Speakers }
@@ -45,9 +48,7 @@ fn heard() -> Text {
 
 // Concert 16's songs all open in C, and the first, third and fifth end in E♭, G♭ and A.
 fn at_question(song: Int) -> BrowserTab {
-  tab = open_tab("/?concert=16")
-  tab.store(:session, "bookmark", "\{\"number\":16,\"answers\":{List.filled(song - 1, 6000)}}")
-  tab.reload()
+  tab = open_after(16, any_answers(song - 1))
   hear_song(tab)
   tab
 }
@@ -95,7 +96,7 @@ test "an answer ends the chord and is judged as ever, and the result's notes are
   tab.click("This is home")
   expect heard() == "nothing" and notes_held() == [6200]
   expect tab.is_visible("Caught between keys.") and tab.texts(css(".pull strong")) == ["67%"]
-  expect tab.stored(:session, "bookmark") == `{"number":16,"answers":[6200],"earlier":[]}`
+  expect tab.stored(:session, "bookmark") == bookmark_of(16, [6200])
   for (button, sung) in [("Home", "6000"), ("Yours", "6200"), ("Last key", "6300")] {
     tab.click(button)
     expect heard() == sung

@@ -1,6 +1,8 @@
 import random { Rng }
 import test_tabs { BrowserTab, css, open_blank_tab, wait }
+import ./concert { Concert, Number }
 import ./pitch { Pitch }
+import ./song { Song }
 import ./sound/score { HeldChord, Score }
 import ./sound/speakers { Speakers }
 
@@ -21,6 +23,33 @@ pub const voice = "The voice’s pitch"
 
 pub const try_again = "Try it with the guide"
 pub const humming = "The guide is humming"
+
+// Answers that only serve to get past this many songs.
+pub fn any_answers(count: Int) -> List<Pitch> { List.filled(count, Pitch(6000)) }
+
+// A concert's first song is at position 0.
+pub fn song_of(number: Number, position: Int) -> Song {
+  Concert.resumed(number, any_answers(position)).song()
+}
+
+// Names each of these notes once, from C up and without its octave, as in "C E G".
+pub fn note_names(semitones: [Int]) -> Text {
+  classes = Set.of(semitones.map(note => pitch.class_of(note)))
+  classes.keys().sorted().map(class => pitch.name(class)).join(" ")
+}
+
+// What a tab stores when it has played only this concert.
+pub fn bookmark_of(number: Number, answers: [Pitch]) -> Text {
+  "\{\"number\":{number},\"answers\":[{answers.map(it => "{it}").join(",")}],\"earlier\":[]}"
+}
+
+// Opens a concert's link in a tab that has already given these answers to it.
+pub fn open_after(number: Number, answers: [Pitch]) -> BrowserTab {
+  tab = open_blank_tab()
+  tab.store(:session, "bookmark", bookmark_of(number, answers))
+  tab.visit("/?concert={number}")
+  tab
+}
 
 pub fn hear_song(tab: BrowserTab) {
   tab.click("Hear the choir")

@@ -1,7 +1,10 @@
 import random
 import test_tabs { BrowserTab, css, open_tab, role, wait }
 import ./concert { Concert, Number }
-import ./helpers { FakeSpeakers, Screen, draw_screens, last_score, open_on, play_song, scroll_down }
+import ./helpers {
+  FakeSpeakers, Screen, draw_screens, last_score, open_after, open_on, play_song, scroll_down,
+}
+import ./pitch { Pitch }
 import ./sound/score { Score }
 import ./sound/speakers { Speakers }
 
@@ -125,10 +128,10 @@ test "a link either plays its number's song and says nothing, or says that it's 
 
 test "on any screen, the warning is in view as the page opens, whatever it opens on" {
   set_time_limit(3m)
-  (answers, query) = each(("", ""), ("6000", ""), ("0,0,0,0,0", ""), ("", "&practice"))
-  tab = open_tab("/")
-  tab.store(:session, "bookmark", "\{\"number\":16,\"answers\":[{answers}]}")
-  var rng = random.new(answers.size + query.size)
+  (answers, query, seed): (List<Pitch>, Str, u8) =
+    each(([], "", 0), ([6000], "", 4), ([0, 0, 0, 0, 0], "", 9), ([], "&practice", 9))
+  tab = open_after(16, answers)
+  var rng = random.new(seed)
   for screen in draw_screens(edit rng, 3) {
     tab.resize(screen.width, screen.height)
     tab.visit("/?concert=x{query}")

@@ -1,7 +1,7 @@
 import test_tabs { BrowserTab, css, open_tab, wait }
 import ./helpers {
-  FakeSpeakers, answer_with, hear_song, humming, known_concert, last_score, play_song, try_again,
-  way_home,
+  FakeSpeakers, answer_with, bookmark_of, hear_song, humming, known_concert, last_score, open_after,
+  play_song, try_again, way_home,
 }
 import ./sound/speakers { Speakers }
 
@@ -188,9 +188,7 @@ test "a concert with no link and no answers is still there after a reload in pra
 }
 
 test "the finale leads to practice, and a result leads back to it in silence" {
-  tab = open_tab(known_concert)
-  tab.store(:session, "bookmark", `{"number":3,"answers":[5500,5300,6000,6000,6000]}`)
-  tab.reload()
+  tab = open_after(3, [5500, 5300, 6000, 6000, 6000])
   tab.click("Practice")
   if each(true, false) { tab.reload() }
   play_song(tab, 0)
@@ -310,11 +308,11 @@ test "on a phone, the ways to start, in and out all show without scrolling" {
   tab = open_tab(known_concert)
   tab.resize(390, 800)
   tab.store(:local, "standing", `{"level":{"lifts":5,"guide":"part"},"best":5}`)
-  for answers in ["0,0,0,0,0", "0", ""] {
-    tab.store(:session, "bookmark", "\{\"number\":3,\"answers\":[{answers}]}")
+  for answered in [5, 1, 0] {
+    tab.store(:session, "bookmark", bookmark_of(3, List.filled(answered, Pitch(0))))
     tab.visit(known_concert)
     expect is_on_phone(tab, "Practice") and tab.bounding_box(css("h1")).y >= 0.0
-    expect is_on_phone(tab, if answers.size > 1 { "New concert" } else { "Hear the choir" })
+    expect is_on_phone(tab, if answered == 5 { "New concert" } else { "Hear the choir" })
   }
 
   tab.double_click("Practice")

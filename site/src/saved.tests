@@ -1,5 +1,5 @@
 import test_tabs { BrowserTab, css, open_tab, wait }
-import ./helpers { FakeSpeakers, known_concert, play_song }
+import ./helpers { FakeSpeakers, bookmark_of, known_concert, open_after, play_song }
 import ./sound/speakers { Speakers }
 
 with test_tabs, Speakers = FakeSpeakers {}
@@ -77,9 +77,7 @@ test "a stored bookmark's own answers outrank its stale copy of them" {
 }
 
 test "a finished concert is still finished after a new one has begun" {
-  tab = open_tab(known_concert)
-  tab.store(:session, "bookmark", `{"number":3,"answers":[5500,5300,6000,6000,6000]}`)
-  tab.reload()
+  tab = open_after(3, [5500, 5300, 6000, 6000, 6000])
   tab.click("New concert")
   tab.visit(known_concert)
   expect tab.is_visible("You found home in 2 of 5 songs.")
@@ -99,7 +97,7 @@ test "a new concert is an unanswered one, even if this tab has begun nine in ten
 
 test "a page that's out of date can't replace a saved answer, or count its song again" {
   tab = open_tab(known_concert)
-  tab.store(:session, "bookmark", `{"number":3,"answers":[5700]}`, is_heard: false)
+  tab.store(:session, "bookmark", bookmark_of(3, [5700]), is_heard: false)
   play_song(tab, -200)
   expect tab.stored(:local, "history") is none and tab.count(css(".candles .flame")) == 0
   tab.reload()
@@ -117,7 +115,7 @@ fn come_back_to(tab: BrowserTab, bookmark: Str) {
 
 test "a page that Back brings up doesn't ask again for a song that's been answered since" {
   tab = open_tab(known_concert)
-  come_back_to(tab, `{"number":3,"answers":[5700]}`)
+  come_back_to(tab, bookmark_of(3, [5700]))
   expect tab.is_visible("Song 2 of 5 · 2 lifts")
 }
 
@@ -142,7 +140,7 @@ test "a page that Back brings up in practice carries on, and catches up when it'
   tab = open_tab(known_concert)
   tab.click("Practice")
   tab.click("Hear the choir")
-  come_back_to(tab, `{"number":3,"answers":[5700]}`)
+  come_back_to(tab, bookmark_of(3, [5700]))
   wait(30s)
   helpers.answer_with(tab, 0)
   tab.click("Back to the concert")
@@ -153,7 +151,7 @@ test "a page that Back brings up in a try doesn't carry it over to a later song"
   tab = open_tab(known_concert)
   play_song(tab, 0)
   helpers.play_try(tab, 0)
-  come_back_to(tab, `{"number":3,"answers":[5700,5300]}`)
+  come_back_to(tab, bookmark_of(3, [5700, 5300]))
   play_song(tab, -400)
   expect tab.is_visible("Right on the note.") and not tab.is_visible("Not counted")
 }

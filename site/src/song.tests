@@ -1,5 +1,6 @@
 import random
-import ./concert { Concert }
+import ./concert
+import ./helpers { note_names, song_of }
 import ./voicing { Part }
 
 fn song_for(opening: pitch.PitchClass, lifts: List<journey.Lift>) -> Song {
@@ -8,8 +9,7 @@ fn song_for(opening: pitch.PitchClass, lifts: List<journey.Lift>) -> Song {
 }
 
 fn names(syllable: Syllable) -> Text {
-  classes = Set.of(Part.all.map(part => pitch.class_of(syllable.voicing.note(part))))
-  classes.keys().sorted().map(class => pitch.name(class)).join(" ")
+  note_names(Part.all.map(part => Int(syllable.voicing.note(part))))
 }
 
 fn closing_of(song: Song) -> Text { names(song.phrases[song.phrases.size - 1].syllables[1]) }
@@ -38,7 +38,7 @@ test "the closing chord leaves out C where it would have been the fifth or the t
 }
 
 fn amen_of(number: concert.Number, position: Int) -> List<Syllable> {
-  song = Concert.resumed(number, List.filled(position, Pitch(6000))).song()
+  song = song_of(number, position)
   song.phrases[song.phrases.size - 1].syllables
 }
 
@@ -101,7 +101,7 @@ fn tune_of(song: Song, step: Int) -> List<Int> {
 
 // This song climbs eleven semitones from A.
 test "the tune still rises near the top of a long climb" {
-  song = Concert.resumed(110, [0, 0, 0, 0]).song()
+  song = song_of(110, 4)
   expect tune_of(song, 4).sum() > tune_of(song, 3).sum()
   expect Set.of(tune_of(song, 4)).size > 1
 }

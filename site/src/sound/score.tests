@@ -1,5 +1,6 @@
 import random
 import ../concert { Concert }
+import ../helpers { note_names, song_of }
 import ../journey { Lift }
 
 test "each syllable starts as the one before it ends" {
@@ -21,11 +22,6 @@ test "the claps are on two and four between the call and the amen, and a lift ad
   expect score.jingles.size == 24 and score.jingles[..3] == [14.48, 14.82, 14.99]
 }
 
-fn names(chord: HeldChord) -> Text {
-  classes = Set.of(chord.parts.map(sung => pitch.class_of(sung / semitone)))
-  classes.keys().sorted().map(class => pitch.name(class)).join(" ")
-}
-
 test "the held chord is the last key's, with a stand-in where that would have home" {
   (number, position, bass, notes) = each(
     (16, 0, "E♭", "E♭ G B♭"),
@@ -35,8 +31,9 @@ test "the held chord is the last key's, with a stand-in where that would have ho
     (1, 4, "A♭", "E♭ A♭ B♭"),  // C + 8, where C would be the third.
   )
 
-  chord = HeldChord.of(Concert.resumed(number, List.filled(position, Pitch(6000))).song())
-  expect names(chord) == notes and pitch.name(chord.parts[0] / semitone % 12) == bass
+  chord = HeldChord.of(song_of(number, position))
+  expect note_names(chord.parts.map(sung => sung / semitone)) == notes
+  expect pitch.name(chord.parts[0] / semitone % 12) == bass
   expect chord.muted == 0
 }
 

@@ -1,5 +1,5 @@
 import test_tabs { BrowserTab, css, open_tab }
-import ../helpers { FakeSpeakers, Screen, known_concert, open_on, play_song }
+import ../helpers { FakeSpeakers, known_concert, open_after, play_song }
 import ../sound/speakers { Speakers }
 
 with test_tabs, Speakers = FakeSpeakers {}
@@ -51,9 +51,8 @@ test "a concert whose answers are all off the staircase has no average pull" {
 test "on a small phone, each row's words are whole, and within that row" {
   set_time_limit(2m)
   (width, height) = each((667, 375), (740, 360), (320, 568))
-  tab = open_on(Screen { width, height }, "/?concert=16")
-  tab.store(:session, "bookmark", `{"number":16,"answers":[6300,6000,6600,6000,6900]}`)
-  tab.reload()
+  tab = open_after(16, [6300, 6000, 6600, 6000, 6900])
+  tab.resize(width, height)
   expect tab.texts(css(".songs li")) == [
     "The last chorus got you. C + 3 semitones = E♭ 100% pull",
     "Lift 1 stayed with you. A + 3 + 1 semitones = D♭ 75% pull",

@@ -1,5 +1,7 @@
 import test_tabs { css, open_tab, wait }
-import ../helpers { FakeSpeakers, hear_song, known_concert, notes_held, play_song }
+import ../helpers {
+  FakeSpeakers, any_answers, hear_song, known_concert, notes_held, open_after, play_song,
+}
 import ../sound/speakers { Speakers }
 
 with test_tabs, Speakers = FakeSpeakers {}
@@ -52,9 +54,7 @@ test "a lost answer has no pull" {
 
 // The song climbs eleven semitones from A♭ to G, and the answer is halfway from G to the next A♭.
 test "the headline and the pull agree about a note that's between the last key and home" {
-  tab = open_tab("/?concert=1")
-  tab.store(:session, "bookmark", `{"number":1,"answers":[6000,6000,6000]}`)
-  tab.reload()
+  tab = open_after(1, any_answers(3))
   play_song(tab, each(-1150, 50))
   expect tab.is_visible("The last chorus got you.") and tab.texts(css(".pull strong")) == ["100%"]
   expect tab.is_visible("Your memory followed the choir all the way up to G.")
