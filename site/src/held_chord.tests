@@ -46,7 +46,7 @@ fn heard() -> Text {
   "{note} over {degrees.map(degree => pitch.name(pitch.class_of(bass + degree))).join(" ")}"
 }
 
-// Concert 16's songs all open in C, and the first, third and fifth end in E♭, G♭ and A.
+// Concert 16's first, third and fifth songs open in C, and end in E♭, G♭ and A.
 fn at_question(song: Int) -> BrowserTab {
   tab = open_after(16, any_answers(song - 1))
   hear_song(tab)
