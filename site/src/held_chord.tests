@@ -1,7 +1,7 @@
-import test_tabs { BrowserTab, css, open_tab, wait }
+import test_tabs { BrowserTab, css, wait }
 import ./helpers {
-  any_answers, bookmark_of, hear_song, last_score, notes_held, open_after, scores_played, try_again,
-  voice,
+  any_answers, bookmark_of, hear_song, last_score, notes_held, open_after, open_on, phone,
+  scores_played, try_again, voice,
 }
 import ./pitch { Pitch }
 import ./sound/score { HeldChord, Score }
@@ -206,14 +206,13 @@ test "the keyboard reaches the switch, and can turn it on and off again" {
 
 test "on a phone, the switch and the answer's button show without scrolling, and take a tap" {
   set_time_limit(2m)
-  tab = open_tab(each("/?concert=16", "/?practice"))
-  tab.resize(390, 800)
+  tab = open_on(phone, each("/?concert=16", "/?practice"))
   hear_song(tab)
-  for box in [tab.bounding_box(css(".chord-switch")), tab.bounding_box("This is home")] {
-    expect box.y + box.height <= 800.0 and box.height >= 44.0
+  for control in [css(".chord-switch"), "This is home"] {
+    expect phone.shows(tab, control) and tab.bounding_box(control).height >= 44.0
   }
 
-  expect tab.bounding_box(css("h1")).y >= 0.0 and not tab.overflows_horizontally(css("html"))
+  expect phone.shows(tab, css("h1")) and not tab.overflows_horizontally(css("html"))
   tab.tap(switch)
   expect tab.is_checked(switch) and tab.is_focused(voice)
 }

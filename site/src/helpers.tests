@@ -89,6 +89,8 @@ pub fn way_home() -> Int {
 
 pub data Screen { width: Int, height: Int }
 
+pub const phone = Screen { width: 390, height: 800 }
+
 pub fn open_on(screen: Screen, address: Str) -> BrowserTab {
   tab = open_blank_tab()
   tab.resize(screen.width, screen.height)

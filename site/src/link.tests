@@ -17,7 +17,8 @@ fn warns(tab: BrowserTab) -> Bool { tab.count(role(:alert), showing: warning) ==
 test "a damaged link opens a concert and says so, until its song is started" {
   set_time_limit(2m)
   screen = Screen { width: 568, height: 320 }
-  tab = open_on(screen, "/?concert={each("16.", "16)", "", "0", "100000")}")
+  damaged = each("16.", "16)", "", "0", "100000", "-3", "x", "99999999999999999999")
+  tab = open_on(screen, "/?concert={damaged}")
   for pause in [0s, 1m] {
     wait(pause)
     expect tab.is_visible("Song 1 of 5 · 1 lift")

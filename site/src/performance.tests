@@ -170,40 +170,33 @@ test "a song that's never held up never says that it's waiting"
   expect tab.is_visible("Where was home?")
 }
 
-test "both messages are on the screen of a small phone"
-    with Speakers = TroubledSpeakers { stall_at: 0s, refused: [1] } {
-  set_time_limit(2m)
-  tab = open_tab(known_concert)
-  tab.resize(340, 700)
-  for message in [refusal, waiting] {
-    tab.click("Hear the choir")
-    wait(4s)
-    expect announced(tab) == [message]
-    box = tab.bounding_box(css(".notice p"))
-    expect 0.0 <= box.x and box.x + box.width <= 340.0
-    expect 0.0 <= box.y and box.y + box.height <= 700.0
-  }
-}
-
-test "on a short screen, the refusal is in view after each press"
+test "on a small screen, the refusal is in view after each press, and stays"
     with Speakers = TroubledSpeakers { refused: [1, 2] } {
   set_time_limit(2m)
-  (width, height) = each((640, 360), (568, 320), (740, 360), (320, 568))
+  (width, height) = each((640, 360), (568, 320), (740, 360), (320, 568), (340, 700))
   screen = Screen { width, height }
-  tab = open_on(screen, each("/?concert=16", "/?practice"))
+  tab = open_on(screen, each("/?concert=16", known_concert, "/?practice"))
   for _ in 0..2 {
     scroll_down(tab, 1000)
     tab.click("Hear the choir")
-    expect announced(tab) == [refusal] and screen.shows(tab, css(".notice p"))
+    for pause in [0s, 4s] {
+      wait(pause)
+      expect announced(tab) == [refusal] and screen.shows(tab, css(".notice p"))
+    }
   }
 }
 
-test "on a short screen, the wait is in view until the sound moves on"
-    with Speakers = TroubledSpeakers { stall_at: 0s } {
+test "on a small screen, the wait is in view until the sound moves on, even after a refusal"
+    with Speakers = TroubledSpeakers {
+      stall_at: 0s,
+      refused: if each(false, true) { [1] } else { [] },
+    } {
   set_time_limit(2m)
-  screen = each(Screen { width: 640, height: 360 }, Screen { width: 568, height: 320 })
-  tab = open_on(screen, "/?concert=16")
+  (width, height, number) = each((640, 360, 16), (568, 320, 16), (340, 700, 3))
+  screen = Screen { width, height }
+  tab = open_on(screen, "/?concert={number}")
   tab.click("Hear the choir")
+  if announced(tab) == [refusal] { tab.click("Hear the choir") }
   wait(4s)
   expect announced(tab) == [waiting] and screen.shows(tab, css(".notice p"))
   wait(4s)
@@ -266,12 +259,12 @@ test "a try that can't be played goes back to the first answer's result, and say
 test "a failed try's message is on a phone's screen, until something else is played"
     with Speakers = TroubledSpeakers { refused: [3] } {
   set_time_limit(2m)
-  tab = open_tab("/?concert=16")
-  tab.resize(340, 600)
+  screen = Screen { width: 340, height: 600 }
+  tab = open_on(screen, "/?concert=16")
   play_song(tab, -100)
   tab.click(try_again)
   wait(1s)
-  expect announced(tab) == [refusal] and tab.bounding_box(css(".notice p")).y >= 0.0
+  expect announced(tab) == [refusal] and screen.shows(tab, css(".notice p"))
   tab.click(each("Replay the journey", "Next song"))
   expect announced(tab) == []
 }

@@ -1,7 +1,7 @@
 import test_tabs { BrowserTab, css, open_tab, wait }
 import ./helpers {
   FakeSpeakers, answer_with, bookmark_of, hear_song, humming, known_concert, last_score, open_after,
-  play_song, try_again, way_home,
+  open_on, phone, play_song, try_again, way_home,
 }
 import ./sound/speakers { Speakers }
 
@@ -298,25 +298,21 @@ test "practice and its tries can be played by keyboard" {
   expect tab.is_visible("Song 1 of 5 · 1 lift") and tab.is_focused("Hear the choir")
 }
 
-fn is_on_phone(tab: BrowserTab, label: Str) -> Bool {
-  box = tab.bounding_box(label)
-  box.y >= 0.0 and box.y + box.height <= 800.0 and not tab.overflows_horizontally(css("html"))
-}
-
 test "on a phone, the ways to start, in and out all show without scrolling" {
   set_time_limit(3m)
-  tab = open_tab(known_concert)
-  tab.resize(390, 800)
+  tab = open_on(phone, known_concert)
   tab.store(:local, "standing", `{"level":{"lifts":5,"guide":"part"},"best":5}`)
   for answered in [5, 1, 0] {
     tab.store(:session, "bookmark", bookmark_of(3, List.filled(answered, Pitch(0))))
     tab.visit(known_concert)
-    expect is_on_phone(tab, "Practice") and tab.bounding_box(css("h1")).y >= 0.0
-    expect is_on_phone(tab, if answered == 5 { "New concert" } else { "Hear the choir" })
+    expect phone.shows(tab, "Practice") and phone.shows(tab, css("h1"))
+    expect phone.shows(tab, if answered == 5 { "New concert" } else { "Hear the choir" })
+    expect not tab.overflows_horizontally(css("html"))
   }
 
   tab.double_click("Practice")
-  expect is_on_phone(tab, "Hear the choir") and is_on_phone(tab, back)
+  expect phone.shows(tab, "Hear the choir") and phone.shows(tab, back)
+  expect not tab.overflows_horizontally(css("html"))
   tab.resize(340, 700)
   expect not tab.overflows_horizontally(css("html"))
 }

@@ -89,12 +89,6 @@ test "a new concert starts afresh, and drops the old one's address" {
   expect tab.is_visible("Song 1 of 5 · 1 lift")
 }
 
-test "an address with a bad number still gives a concert" {
-  tab = open_tab("/?concert={each("", "0", "-3", "x", "99999999999999999999")}")
-  tab.click("Hear the choir")
-  expect tab.is_visible("This is home.")
-}
-
 test "the history counts each answer once, from every tab and across a reload" {
   other = open_tab(known_concert)
   tab = finished_concert()
