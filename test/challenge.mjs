@@ -2,7 +2,8 @@
 // If the browser refuses the clipboard, the built page shows the challenge's link, and leaves it up.
 // A page test's clipboard never refuses.
 import assert from "node:assert/strict"
-import { withBrowser } from "./recording.mjs"
+import { withBrowser } from "./rig/browser.mjs"
+import { find, pause } from "./rig/in_page.mjs"
 
 // This runs in the page.
 async function challenge() {
@@ -17,11 +18,10 @@ async function challenge() {
   return { origin: location.origin, screens }
 }
 
-const { origin, screens } = await withBrowser(runInTab => runInTab({
-  address: "/?concert=16",
-  bookmark: { number: 16, answers: Array(5).fill(6000) },
-  script: challenge,
-}))
+const { origin, screens } = await withBrowser(async openTab => {
+  const tab = await openTab("/?concert=16", { number: 16, answers: Array(5).fill(6000) })
+  return tab.run(challenge)
+})
 
 for (const screen of screens) {
   assert.ok(screen.split("\n").includes(`Send them this link: ${origin}/?concert=16`), screen)

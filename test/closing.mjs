@@ -2,7 +2,10 @@
 // The answer can't be heard in the amen. This tries every climb from C, the closing chord's two
 // stand-ins from A and Bb too, and two songs that once gave home away. slow/every_closing.mjs tries
 // every climb from every key.
-import { checkEndings, endings } from "./endings.mjs"
+import { withBrowser } from "./rig/browser.mjs"
+import { checkEndings, endings } from "./rig/endings.mjs"
 
-await checkEndings(endings.filter(({ climb, concert, home }) =>
-  home === 0 || ([5, 8].includes(climb) && [9, 10].includes(home)) || [93, 135].includes(concert)))
+const chosen = endings.filter(({ climb, concert, home }) =>
+  home === 0 || ([5, 8].includes(climb) && [9, 10].includes(home)) || [93, 135].includes(concert))
+
+await withBrowser(openTab => checkEndings(openTab, chosen))

@@ -1,10 +1,12 @@
 #!/usr/bin/env node
 // Misses a song in the built page, records its try, and checks when the guide can be heard.
 import assert from "node:assert/strict"
-import { measure, power, rate, shares, withBrowser } from "./recording.mjs"
+import { withBrowser } from "./rig/browser.mjs"
+import { find, pause, startSong } from "./rig/in_page.mjs"
+import { measure, power, rate, shares } from "./rig/measuring.mjs"
 
 // This runs in the page. `heard` is "all", "guide" or "choir", and Stop is pressed at `stopAt`.
-async function recordTry(heard, stopAt, rate) {
+async function recordTry(heard, stopAt) {
   const press = label =>
     [...document.querySelectorAll("button")].find(it => it.textContent === label).click()
 
@@ -43,11 +45,11 @@ async function recordTry(heard, stopAt, rate) {
 }
 
 // Concert 40 opens in C, and lifts a semitone to Db.
-const [all, guide, choir, stopped] = await withBrowser(async runInTab => {
+const [all, guide, choir, stopped] = await withBrowser(async openTab => {
   const recordings = []
   for (const [heard, stopAt] of [["all", 0], ["guide", 0], ["choir", 0], ["guide", 10]]) {
-    const args = [JSON.stringify(heard), stopAt, rate]
-    const channels = await runInTab({ address: "/?concert=40", script: recordTry, args })
+    const tab = await openTab("/?concert=40")
+    const channels = await tab.run(recordTry, heard, stopAt)
     assert.ok(channels.flat().every(sample => Math.abs(sample) < 1), "nothing should clip")
     recordings.push(channels[0].map((sample, i) => sample + channels[1][i]))
   }

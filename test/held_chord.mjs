@@ -1,16 +1,17 @@
 #!/usr/bin/env node
 // Records the sliding voice and the held chord in the built page, together and apart.
 import assert from "node:assert/strict"
-import { endings } from "./endings.mjs"
-import { checkHeldChords, recordQuestion, toggle } from "./questions.mjs"
-import { measure, names, notesHeard, power, shares, withBrowser } from "./recording.mjs"
+import { withBrowser } from "./rig/browser.mjs"
+import { endings } from "./rig/endings.mjs"
+import { measure, names, notesHeard, power, shares } from "./rig/measuring.mjs"
+import { checkHeldChords, recordQuestion, toggle } from "./rig/questions.mjs"
 
 const silence = 1e-6
 const isSame = (samples, others) => samples.every((sample, i) => Math.abs(sample - others[i]) < 1e-3)
 
 // Concert 16's first song is C + 3 = Eb.
-async function checkSliding(runInTab) {
-  const record = (heard, steps) => recordQuestion(runInTab, { concert: 16, lifts: 1 }, heard, steps, 34)
+async function checkSliding(openTab) {
+  const record = (heard, steps) => recordQuestion(openTab, { concert: 16, lifts: 1 }, heard, steps, 34)
   const start = [[0.1, 0], [1.5, "let go"], [4, toggle], [5, -100]]
   const drag = [[8, -150], [10, -200], [14, -170], [18, -100]]
   const end = [[25, "let go"], [28, -100], [29, "This is home"], [31, "Home"], [32, "Yours"], [33, "Last key"]]
@@ -40,8 +41,8 @@ async function checkSliding(runInTab) {
 }
 
 // Its third is C + 6 = Gb. She's slid home, where the chord's filter would show if it touched her.
-async function checkSwitching(runInTab) {
-  const record = (heard, steps) => recordQuestion(runInTab, { concert: 16, lifts: 3 }, heard, steps, 9)
+async function checkSwitching(openTab) {
+  const record = (heard, steps) => recordQuestion(openTab, { concert: 16, lifts: 3 }, heard, steps, 9)
   const steps = [[0, toggle], [0.5, -600], [2, toggle], [4, toggle], [6, "Lost it? Start this song again"]]
   const [voice, chord] = [await record("voice", steps), await record("chord", steps)]
   const alone = await record("voice", steps.filter(([, step]) => step !== toggle))
@@ -57,10 +58,10 @@ async function checkSwitching(runInTab) {
   assert.ok(power(voice, 7.5, 9) + power(chord, 7.5, 9) < silence, "starting again should end both")
 }
 
-await withBrowser(async runInTab => {
-  await checkSliding(runInTab)
-  await checkSwitching(runInTab)
+await withBrowser(async openTab => {
+  await checkSliding(openTab)
+  await checkSwitching(openTab)
 
   // Home would be the last key's fifth after 5 and its third after 8.
-  await checkHeldChords(runInTab, endings.filter(({ climb, home }) => [5, 8].includes(climb) && [0, 9].includes(home)))
+  await checkHeldChords(openTab, endings.filter(({ climb, home }) => [5, 8].includes(climb) && [0, 9].includes(home)))
 })

@@ -1,10 +1,12 @@
 #!/usr/bin/env node
 // The built page says so when the browser can't play its sound, and tries again at the next press.
 import assert from "node:assert/strict"
-import { rate, withBrowser } from "./recording.mjs"
+import { withBrowser } from "./rig/browser.mjs"
+import { find, pause } from "./rig/in_page.mjs"
+import { rate } from "./rig/measuring.mjs"
 
 // This runs in the page. The first press meets `trouble`, and the second a context that works.
-async function pressTwice(trouble, rate) {
+async function pressTwice(trouble) {
   const text = selector => [...document.querySelectorAll(selector)].map(it => it.textContent).join("")
   const look = () => ({
     heading: text("h2"),
@@ -53,11 +55,10 @@ const message =
   "This browser can't play the choir's sound. Try again, or open this page in another browser."
 const screen = (heading, announced = "") => ({ heading, announced, hasError: false, history: null })
 
-await withBrowser(async runInTab => {
+await withBrowser(async openTab => {
   for (const trouble of ["missing", "unopened", "unstarted", "closed"]) {
-    const args = [JSON.stringify(trouble), rate]
-    const [refused, allowed, ended, wasSung] =
-      await runInTab({ address: "/?concert=16", script: pressTwice, args })
+    const tab = await openTab("/?concert=16")
+    const [refused, allowed, ended, wasSung] = await tab.run(pressTwice, trouble)
     assert.deepEqual({ trouble, ...refused }, { trouble, ...screen("Can you hold on to one note?", message) })
     assert.deepEqual([allowed, ended], [screen("This is home."), screen("Where was home?")], trouble)
     assert.ok(wasSung, `${trouble}: the second press should be heard`)

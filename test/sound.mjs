@@ -2,10 +2,12 @@
 // Plays the built page's first song in Chromium, slides the voice, and checks the sound itself.
 // The page tests only see which notes the page asks for.
 import assert from "node:assert/strict"
-import { measure, notesHeard, rate, withBrowser } from "./recording.mjs"
+import { withBrowser } from "./rig/browser.mjs"
+import { find, pause, startSong } from "./rig/in_page.mjs"
+import { measure, notesHeard, rate } from "./rig/measuring.mjs"
 
 // This runs in the page. An offline context takes the place of the speakers.
-async function recordSong(rate) {
+async function recordSong() {
   async function slideTo(cents) {
     const slider = await find("input[type=range]")
     slider.dispatchEvent(new PointerEvent("pointerdown", { bubbles: true }))
@@ -35,8 +37,10 @@ async function recordSong(rate) {
 }
 
 // Concert 3 opens in G, and lifts a whole step to A.
-const [left, right] = await withBrowser(runInTab =>
-  runInTab({ address: "/?concert=3", script: recordSong, args: [rate] }))
+const [left, right] = await withBrowser(async openTab => {
+  const tab = await openTab("/?concert=3")
+  return tab.run(recordSong)
+})
 const both = left.map((sample, i) => sample + right[i])
 const peak = [...left, ...right].reduce((most, sample) => Math.max(most, Math.abs(sample)), 0)
 assert.ok(peak > 0.2 && peak < 1, `the song should be audible and not clip, but peaks at ${peak}`)

@@ -1,10 +1,12 @@
 #!/usr/bin/env node
 // The built page waits while its sound is held up, says so, and goes on when the sound does.
 import assert from "node:assert/strict"
-import { rate, withBrowser } from "./recording.mjs"
+import { withBrowser } from "./rig/browser.mjs"
+import { pause, startSong } from "./rig/in_page.mjs"
+import { rate } from "./rig/measuring.mjs"
 
 // This runs in the page. An offline context's clock stands still until it's rendered.
-async function stallSong(rate) {
+async function stallSong() {
   const context = new OfflineAudioContext(1, 13 * rate, rate)
   context.resume = async () => {}
   window.AudioContext = function () { return context }
@@ -22,6 +24,8 @@ async function stallSong(rate) {
 }
 
 // The call is over at 6.32 seconds, and the turn is from 12.44 to 14.48.
-const seen = await withBrowser(runInTab =>
-  runInTab({ address: "/?concert=3", script: stallSong, args: [rate] }))
+const seen = await withBrowser(async openTab => {
+  const tab = await openTab("/?concert=3")
+  return tab.run(stallSong)
+})
 assert.deepEqual(seen, [["This is home.", "Waiting for sound…"], "", "Going up…"])

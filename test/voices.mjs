@@ -2,7 +2,8 @@
 // Checks the notes that the built page gives to each oscillator. In a recording, the organ and the
 // other parts would cover for a part that's missing, or in the wrong octave.
 import assert from "node:assert/strict"
-import { withBrowser } from "./recording.mjs"
+import { withBrowser } from "./rig/browser.mjs"
+import { startSong } from "./rig/in_page.mjs"
 
 // This runs in the page. It returns each oscillator's waveform, and the frequencies that it's given.
 async function watchOscillators() {
@@ -39,8 +40,10 @@ const [bass, tenor, alto, soprano, lead] =
 // An oscillator may be told a note more than once, so only the changes count. They're to the cent.
 const tune = notes => notes.filter((note, i) => note !== notes[i - 1]).map(note => note.toFixed(2))
 
-const lines = await withBrowser(runInTab =>
-  runInTab({ address: "/?concert=3", script: watchOscillators, args: [] }))
+const lines = await withBrowser(async openTab => {
+  const tab = await openTab("/?concert=3")
+  return tab.run(watchOscillators)
+})
 const tunesOf = type => lines
   .filter(line => line.type === type)
   .map(line => tune(line.hertz.map(hertz => 69 + 12 * Math.log2(hertz / 440))))

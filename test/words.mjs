@@ -1,7 +1,9 @@
 #!/usr/bin/env node
 // In every scene of the built page, and on screens of every shape, no words overlap or are cut off.
 import assert from "node:assert/strict"
-import { rate, withBrowser } from "./recording.mjs"
+import { withBrowser } from "./rig/browser.mjs"
+import { find, pause } from "./rig/in_page.mjs"
+import { rate } from "./rig/measuring.mjs"
 
 // Common sizes, and those on either side of a change of layout.
 const sizes = [
@@ -72,7 +74,7 @@ function misprints() {
 }
 
 // This runs in the page. The sound stands still, at `audio.played` seconds after it last began.
-function fakeAudio(rate) {
+function fakeAudio() {
   const context = new OfflineAudioContext(1, rate, rate)
   window.audio = { played: 0, isRefused: false }
   context.close = async () => {}
@@ -140,16 +142,16 @@ const visits = [
 ]
 
 const found = new Map()
-await withBrowser(async (_, openTab) => {
+await withBrowser(async openTab => {
   for (const [address, answers, steps] of visits) {
     const number = Number(address.match(/\d+/)) || 1
-    const tab = await openTab({ address, bookmark: { number, answers } })
+    const tab = await openTab(address, { number, answers })
     await tab.command("Emulation.setEmulatedMedia", { features: [{ name: "prefers-reduced-motion", value: "reduce" }] })
-    await tab.run(fakeAudio, [rate])
-    await tab.run(take, [JSON.stringify({ waitFor: ".primary" })])
+    await tab.run(fakeAudio)
+    await tab.run(take, { waitFor: ".primary" })
     for (const step of steps) {
       if (!step.scene) {
-        await tab.run(take, [JSON.stringify(step)])
+        await tab.run(take, step)
         continue
       }
       for (const [width, height] of screens) {
@@ -160,7 +162,6 @@ await withBrowser(async (_, openTab) => {
         }
       }
     }
-    await tab.close()
   }
 })
 

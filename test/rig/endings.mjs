@@ -1,6 +1,7 @@
 // Records amens from the built page, and checks which notes can be heard in them.
 import assert from "node:assert/strict"
-import { names, notesHeard, rate, shares, withBrowser } from "./recording.mjs"
+import { startSong } from "./in_page.mjs"
+import { names, notesHeard, rate, shares } from "./measuring.mjs"
 
 // For each climb, the concerts whose song with that many lifts opens in C, Db, D and so on.
 const climbs = [
@@ -20,6 +21,10 @@ const climbs = [
 export const endings = climbs.flatMap(({ climb, lifts, concerts }) =>
   concerts.map((concert, home) => ({ climb, lifts, concert, home })))
 
+// Opens a concert at its song with this many lifts.
+export const openSong = (openTab, { concert, lifts }) =>
+  openTab(`/?concert=${concert}`, { number: concert, answers: Array(lifts - 1).fill(6000) })
+
 // These are in seconds. The recording begins in the last chorus, whose echo carries into the amen.
 const runUp = 1.5
 const amenLength = 4.59
@@ -35,7 +40,7 @@ export const closingChordAfter = climb => ({ 5: [0, 4, 9], 8: [0, 2, 7] })[climb
 
 // This runs in the page. The audio clock is set back, so that the first `skipped` seconds of the
 // song are over as the recording begins.
-async function recordFrom(skipped, length, rate) {
+async function recordFrom(skipped, length) {
   const context = new OfflineAudioContext(1, Math.ceil(length * rate), rate)
   Object.defineProperty(context, "currentTime", { value: -skipped })
   context.resume = async () => {}
@@ -53,14 +58,11 @@ async function recordFrom(skipped, length, rate) {
   return Array.from((await context.startRendering()).getChannelData(0))
 }
 
-function recordAmen(runInTab, { concert, lifts }) {
+async function recordAmen(openTab, ending) {
+  const tab = await openSong(openTab, ending)
+
   // The lead-in, the call and the first chorus take 12.44 seconds, and each lift takes 8.16 more.
-  return runInTab({
-    address: `/?concert=${concert}`,
-    bookmark: { number: concert, answers: Array(lifts - 1).fill(6000) },
-    script: recordFrom,
-    args: [12.44 + 8.16 * lifts - runUp, runUp + amenLength, rate],
-  })
+  return tab.run(recordFrom, 12.44 + 8.16 * ending.lifts - runUp, runUp + amenLength)
 }
 
 // Returns the largest share of the power that the home note had.
@@ -97,12 +99,10 @@ function check(samples, { climb, lifts, concert, home }) {
   return Math.max(...[...first, ...closing].map(heard => heard[home]))
 }
 
-export async function checkEndings(chosen) {
+export async function checkEndings(openTab, chosen) {
   let worst = 0
-  await withBrowser(async runInTab => {
-    for (const ending of chosen) {
-      worst = Math.max(worst, check(await recordAmen(runInTab, ending), ending))
-    }
-  })
+  for (const ending of chosen) {
+    worst = Math.max(worst, check(await recordAmen(openTab, ending), ending))
+  }
   console.log(`In ${chosen.length} endings, home had at most ${(100 * worst).toFixed(1)}%.`)
 }

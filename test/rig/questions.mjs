@@ -1,11 +1,12 @@
 // Records the "Where was home?" screen of the built page. The scripts about the held chord share it.
 import assert from "node:assert/strict"
-import { closingChordAfter } from "./endings.mjs"
-import { names, power, rate, shares } from "./recording.mjs"
+import { closingChordAfter, openSong } from "./endings.mjs"
+import { find, pause, startSong } from "./in_page.mjs"
+import { names, power, rate, shares } from "./measuring.mjs"
 
 // This runs in the page. `heard` is "all", "voice" or "chord". Each step is a second on the audio
 // clock, and then a place to hold the slider, "let go", or the words of a control to click.
-async function record(heard, steps, seconds, rate) {
+async function record(heard, steps, seconds) {
   const context = new OfflineAudioContext(2, seconds * rate, rate)
   const resume = context.resume.bind(context)
   context.resume = async () => {}
@@ -48,25 +49,21 @@ async function record(heard, steps, seconds, rate) {
 export const toggle = "Hold the last chord"
 
 // Returns both channels added together.
-export async function recordQuestion(runInTab, { concert, lifts }, heard, steps, seconds) {
-  const { peak, both } = await runInTab({
-    address: `/?concert=${concert}`,
-    bookmark: { number: concert, answers: Array(lifts - 1).fill(6000) },
-    script: record,
-    args: [JSON.stringify(heard), JSON.stringify(steps), seconds, rate],
-  })
-  assert.ok(peak < 1, `song ${lifts} of concert ${concert} clips, at ${peak}`)
+export async function recordQuestion(openTab, song, heard, steps, seconds) {
+  const tab = await openSong(openTab, song)
+  const { peak, both } = await tab.run(record, heard, steps, seconds)
+  assert.ok(peak < 1, `song ${song.lifts} of concert ${song.concert} clips, at ${peak}`)
   return both
 }
 
 // After each of these endings, the held chord is the closing chord, is soft, and has no home in it.
-export async function checkHeldChords(runInTab, chosen) {
+export async function checkHeldChords(openTab, chosen) {
   let worst = 0
   for (const ending of chosen) {
     const { climb, home } = ending, song = `${names[home]} + ${climb}`
     const steps = [[0, toggle], [0.1, 0]]
-    const chord = await recordQuestion(runInTab, ending, "chord", steps, 1.5)
-    const voice = await recordQuestion(runInTab, ending, "voice", steps, 1.5)
+    const chord = await recordQuestion(openTab, ending, "chord", steps, 1.5)
+    const voice = await recordQuestion(openTab, ending, "voice", steps, 1.5)
     const loudness = power(chord, 0.1, 1.5) / power(voice, 0.1, 1.5)
     assert.ok(0.1 < loudness && loudness < 0.5, `${song}: the chord has ${loudness} of her power`)
 
