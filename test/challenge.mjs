@@ -3,13 +3,12 @@
 // A page test's clipboard never refuses.
 import assert from "node:assert/strict"
 import { withBrowser } from "./rig/browser.mjs"
-import { find, pause } from "./rig/in_page.mjs"
+import { pause, press, refuse } from "./rig/in_page.mjs"
 
 // This runs in the page.
 async function challenge() {
-  navigator.clipboard.writeText = async () => { throw new DOMException("No", "NotAllowedError") }
-  await find(".songs")
-  ;[...document.querySelectorAll("button")].find(it => it.textContent === "Challenge a friend").click()
+  navigator.clipboard.writeText = refuse
+  await press("Challenge a friend")
   const screens = []
   for (const ms of [1000, 15_000]) {
     await pause(ms)

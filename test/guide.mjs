@@ -2,25 +2,20 @@
 // Misses a song in the built page, records its try, and checks when the guide can be heard.
 import assert from "node:assert/strict"
 import { withBrowser } from "./rig/browser.mjs"
-import { find, pause, startSong } from "./rig/in_page.mjs"
-import { measure, power, rate, shares } from "./rig/measuring.mjs"
+import { find, findSlider, pause, press, record, refuse, setClock, standInAudio, startSong } from "./rig/in_page.mjs"
+import { measure, power, shares } from "./rig/measuring.mjs"
 
 // This runs in the page. `heard` is "all", "guide" or "choir", and Stop is pressed at `stopAt`.
 async function recordTry(heard, stopAt) {
-  const press = label =>
-    [...document.querySelectorAll("button")].find(it => it.textContent === label).click()
-
   // The first time through is skipped. Its context refuses the replay, so the try opens another.
-  const first = new OfflineAudioContext(1, rate, rate)
-  first.resume = first.close = async () => {}
-  window.AudioContext = function () { return first }
+  const first = standInAudio(1)
   await startSong()
-  Object.defineProperty(first, "currentTime", { value: 60 })
-  await find("input[type=range]")
-  press("Hear the voice")
+  setClock(first, () => 60)
+  await findSlider()
+  await press("Hear the voice")
   await find(".primary:enabled")
-  first.resume = async () => { throw new DOMException("No", "NotAllowedError") }
-  press("This is home")
+  first.resume = refuse
+  await press("This is home")
   await find(".gauge")
   await pause(600)
 
@@ -33,15 +28,11 @@ async function recordTry(heard, stopAt) {
     }
   }
 
-  const context = new OfflineAudioContext(2, 26 * rate, rate)
-  const resume = context.resume.bind(context)
-  context.resume = async () => {}
-  window.AudioContext = function () { return context }
-  press("Try it with the guide")
+  const context = standInAudio(26, 2)
+  await press("Try it with the guide")
   await find(".changes")
-  if (stopAt) context.suspend(stopAt).then(() => press("Stop")).then(() => find(".gauge")).then(resume)
-  const sound = await context.startRendering()
-  return [0, 1].map(channel => Array.from(sound.getChannelData(channel)))
+  const stop = () => press("Stop").then(() => find(".gauge"))
+  return record(context, stopAt ? [[stopAt, stop]] : [])
 }
 
 // Concert 40 opens in C, and lifts a semitone to Db.
@@ -49,9 +40,9 @@ const [all, guide, choir, stopped] = await withBrowser(async openTab => {
   const recordings = []
   for (const [heard, stopAt] of [["all", 0], ["guide", 0], ["choir", 0], ["guide", 10]]) {
     const tab = await openTab("/?concert=40")
-    const channels = await tab.run(recordTry, heard, stopAt)
-    assert.ok(channels.flat().every(sample => Math.abs(sample) < 1), "nothing should clip")
-    recordings.push(channels[0].map((sample, i) => sample + channels[1][i]))
+    const { samples, peak } = await tab.run(recordTry, heard, stopAt)
+    assert.ok(peak < 1, "nothing should clip")
+    recordings.push(samples)
   }
   return recordings
 })

@@ -2,7 +2,7 @@
 // The built page says so when the browser can't play its sound, and tries again at the next press.
 import assert from "node:assert/strict"
 import { withBrowser } from "./rig/browser.mjs"
-import { find, pause } from "./rig/in_page.mjs"
+import { findSlider, pause, press, record, refuse, standInAudio } from "./rig/in_page.mjs"
 import { rate } from "./rig/measuring.mjs"
 
 // This runs in the page. The first press meets `trouble`, and the second a context that works.
@@ -14,9 +14,8 @@ async function pressTwice(trouble) {
     hasError: document.body.textContent.includes("Something went wrong"),
     history: localStorage.getItem("history"),
   })
-  async function press() {
-    const button = await find(".primary")
-    button.click()
+  async function pressAndLook() {
+    await press("Hear the choir")
     await pause(1000)
     return look()
   }
@@ -26,10 +25,7 @@ async function pressTwice(trouble) {
     unopened() {
       window.AudioContext = function () { throw new DOMException("No", "NotSupportedError") }
     },
-    unstarted() {
-      AudioContext.prototype.resume = () =>
-        pause(100).then(() => { throw new DOMException("No", "NotAllowedError") })
-    },
+    unstarted() { AudioContext.prototype.resume = () => pause(100).then(refuse) },
     closed() {
       const context = new AudioContext()
       context.close()
@@ -38,16 +34,14 @@ async function pressTwice(trouble) {
   }
 
   troubles[trouble]()
-  const refused = await press()
+  const refused = await pressAndLook()
 
-  const context = new OfflineAudioContext(1, 26 * rate, rate)
-  context.resume = async () => {}
-  window.AudioContext = function () { return context }
+  const context = standInAudio(26)
   if (refused.heading !== "Can you hold on to one note?") return [refused]
-  const allowed = await press()
-  const sound = await context.startRendering()
-  await find("input[type=range]")
-  const opening = sound.getChannelData(0).slice(rate, 2 * rate)
+  const allowed = await pressAndLook()
+  const { samples } = await record(context)
+  await findSlider()
+  const opening = samples.slice(rate, 2 * rate)
   return [refused, allowed, look(), opening.some(sample => sample > 0.1)]
 }
 

@@ -2,21 +2,18 @@
 // The built page waits while its sound is held up, says so, and goes on when the sound does.
 import assert from "node:assert/strict"
 import { withBrowser } from "./rig/browser.mjs"
-import { pause, startSong } from "./rig/in_page.mjs"
-import { rate } from "./rig/measuring.mjs"
+import { pause, record, standInAudio, startSong } from "./rig/in_page.mjs"
 
-// This runs in the page. An offline context's clock stands still until it's rendered.
+// This runs in the page. The stand-in's clock stands still until it's recorded.
 async function stallSong() {
-  const context = new OfflineAudioContext(1, 13 * rate, rate)
-  context.resume = async () => {}
-  window.AudioContext = function () { return context }
+  const context = standInAudio(13)
   const heading = () => document.querySelector("h2").textContent
   const look = () => [heading(), document.querySelector(".stage [role=status]").textContent]
 
   await startSong()
   await pause(7000)
   const stalled = look()
-  await context.startRendering()
+  await record(context)
   while (heading() === stalled[0]) await pause(50)
   const [, moving] = look()
   await pause(3000)

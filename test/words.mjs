@@ -2,8 +2,7 @@
 // In every scene of the built page, and on screens of every shape, no words overlap or are cut off.
 import assert from "node:assert/strict"
 import { withBrowser } from "./rig/browser.mjs"
-import { find, pause } from "./rig/in_page.mjs"
-import { rate } from "./rig/measuring.mjs"
+import { find, pause, press, refuse, setClock, slideTo, standInAudio } from "./rig/in_page.mjs"
 
 // Common sizes, and those on either side of a change of layout.
 const sizes = [
@@ -75,34 +74,24 @@ function misprints() {
 
 // This runs in the page. The sound stands still, at `audio.played` seconds after it last began.
 function fakeAudio() {
-  const context = new OfflineAudioContext(1, rate, rate)
+  const context = standInAudio(1)
   window.audio = { played: 0, isRefused: false }
-  context.close = async () => {}
   context.resume = async () => {
     audio.played = 0
-    if (audio.isRefused) throw new DOMException("No", "NotAllowedError")
+    if (audio.isRefused) await refuse()
   }
-  Object.defineProperty(context, "currentTime", { get: () => audio.played })
-  window.AudioContext = function () { return context }
+  setClock(context, () => audio.played)
 }
 
 // So does this, which takes one of the steps below.
-async function take({ press, slideTo, waitFor, ...changes }) {
+async function take({ press: words, slideTo: cents, waitFor: selector, ...changes }) {
   Object.assign(audio, changes)
-  if (press) {
-    const button = () => [...document.querySelectorAll("button:enabled")].find(it => it.textContent === press)
-    while (!button()) await pause(50)
-    button().click()
-  }
-  if (slideTo !== undefined) {
-    const slider = await find("input[type=range]")
-    slider.value = slideTo
-    slider.dispatchEvent(new Event("input", { bubbles: true }))
-  }
+  if (words) await press(words)
+  if (cents !== undefined) await slideTo(cents)
 
   // The page asks how far the sound has got at least four times a second.
   await pause(changes.played ? 300 : 50)
-  if (waitFor) await find(waitFor)
+  if (selector) await find(selector)
 }
 
 const look = scene => ({ scene })

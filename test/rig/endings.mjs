@@ -1,7 +1,7 @@
 // Records amens from the built page, and checks which notes can be heard in them.
 import assert from "node:assert/strict"
-import { startSong } from "./in_page.mjs"
-import { names, notesHeard, rate, shares } from "./measuring.mjs"
+import { record, setClock, standInAudio, startSong } from "./in_page.mjs"
+import { loudestThree, names, notesHeard, shares } from "./measuring.mjs"
 
 // For each climb, the concerts whose song with that many lifts opens in C, Db, D and so on.
 const climbs = [
@@ -41,10 +41,8 @@ export const closingChordAfter = climb => ({ 5: [0, 4, 9], 8: [0, 2, 7] })[climb
 // This runs in the page. The audio clock is set back, so that the first `skipped` seconds of the
 // song are over as the recording begins.
 async function recordFrom(skipped, length) {
-  const context = new OfflineAudioContext(1, Math.ceil(length * rate), rate)
-  Object.defineProperty(context, "currentTime", { value: -skipped })
-  context.resume = async () => {}
-  window.AudioContext = function () { return context }
+  const context = standInAudio(length)
+  setClock(context, () => -skipped)
   const { setValueAtTime } = AudioParam.prototype
   for (const name of ["setValueAtTime", "setTargetAtTime"]) {
     const schedule = AudioParam.prototype[name]
@@ -55,7 +53,7 @@ async function recordFrom(skipped, length) {
   }
 
   await startSong()
-  return Array.from((await context.startRendering()).getChannelData(0))
+  return record(context)
 }
 
 async function recordAmen(openTab, ending) {
@@ -66,9 +64,8 @@ async function recordAmen(openTab, ending) {
 }
 
 // Returns the largest share of the power that the home note had.
-function check(samples, { climb, lifts, concert, home }) {
+function check({ samples, peak }, { climb, lifts, concert, home }) {
   const song = `song ${lifts} of concert ${concert}, ${names[home]} + ${climb}`
-  const peak = samples.reduce((most, sample) => Math.max(most, Math.abs(sample)), 0)
   assert.ok(peak > 0.2 && peak < 1, `${song}: peaks at ${peak}`)
 
   function listen(moment) {
@@ -92,10 +89,7 @@ function check(samples, { climb, lifts, concert, home }) {
   }
 
   const written = inLastKey(closingChordAfter(climb)).map(note => names[note])
-  for (const heard of closing) {
-    const loudest = [...names.keys()].sort((a, b) => heard[b] - heard[a]).slice(0, 3)
-    assert.deepEqual(loudest.map(note => names[note]).sort(), written.toSorted(), song)
-  }
+  for (const heard of closing) assert.deepEqual(loudestThree(heard), written.toSorted(), song)
   return Math.max(...[...first, ...closing].map(heard => heard[home]))
 }
 

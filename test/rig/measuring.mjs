@@ -58,3 +58,8 @@ export function notesHeard(samples, from) {
   const heard = shares(samples, from, 72)
   return names.filter((_, i) => heard[i] > 1 / 20).join(" ")
 }
+
+// The three notes that have the largest `shares`, as their names in alphabetical order.
+export function loudestThree(heard) {
+  return [...names.keys()].sort((a, b) => heard[b] - heard[a]).slice(0, 3).map(note => names[note]).sort()
+}
