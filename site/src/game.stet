@@ -31,7 +31,7 @@ pub var has_heard_voice = false
 pub var holds_last_chord = false
 
 // How many presses in a row the browser couldn't play the song for.
-pub var silent_tries = 0
+pub var failed_presses = 0
 
 // The answer to a further try at the song, while that try's result is shown.
 pub var uncounted: Pitch? = none
@@ -89,10 +89,10 @@ task follow_other_tabs {
 }
 
 // A song that the browser couldn't play doesn't take the place of the last one heard.
-task note_song_heard {
+task mark_song_heard {
   run while @phase == :listening and performance.has_sounded
 
-  practice.note_heard()
+  practice.mark_heard()
 }
 
 fn number_in_address() -> Number? { Number.of(try router.query("concert")?.to_int()) }
@@ -121,7 +121,7 @@ pub action listen() {
   @phase = :listening
   @warns_of_link = false
   show_choir()
-  practice.note_begun()
+  practice.mark_begun()
   guide = if @first_outcome is none {
     practice.current?.level.guide else Guide.off
   } else {
@@ -130,7 +130,7 @@ pub action listen() {
 
   await performance.perform_song(current_song(), guide) catch NoSound(_) {
     performance.stop(0)
-    @silent_tries += 1
+    @failed_presses += 1
     @phase = resting_phase()
     return
   }
@@ -151,7 +151,7 @@ fn resting_phase() -> Phase {
 }
 
 fn ask_for_home() {
-  @silent_tries = 0
+  @failed_presses = 0
   @slid = 0
   @has_heard_voice = false
   @phase = :searching
@@ -163,7 +163,7 @@ fn stop_singing(on_step: Int) {
   sing_again.stop()
   soloist.stop()
   performance.stop(on_step)
-  @silent_tries = 0
+  @failed_presses = 0
 }
 
 fn leave_screen() {
@@ -219,7 +219,7 @@ pub fn nudge(cents: Int) { slide_to(slide.moved(@slid, cents)) }
 pub fn hear_voice() { slide_to(@slid) }
 
 pub fn grab_voice() {
-  soloist.hold()
+  soloist.grab()
   hear_voice()
 }
 
@@ -250,7 +250,7 @@ action sing_again(phrases: List<Phrase>) {
   restart if running
 
   soloist.stop()
-  @silent_tries = 0
+  @failed_presses = 0
   await performance.perform(phrases) catch NoSound(_) { performance.stop(performance.step) }
 }
 

@@ -148,7 +148,7 @@ test "wherever a song stands still, it says so from three seconds on, until it m
   expect announced(tab) == []
 }
 
-test "Stop ends the wait, and the next try has its own three seconds"
+test "Stop ends the wait, and the next press has its own three seconds"
     with Speakers = TroubledSpeakers { stall_at: 0s } {
   tab = open_tab(known_concert)
   for _ in 0..2 {

@@ -37,12 +37,12 @@ pub fn draw_song() {
 
 pub fn leave() { @current = none }
 
-pub fn note_begun() {
+pub fn mark_begun() {
   @is_begun = true
   if @current is some(begun) { saved.keep_begun(begun.journey.opening) }
 }
 
-pub fn note_heard() {
+pub fn mark_heard() {
   if @current is some(heard) { saved.keep_heard(heard.journey.opening) }
 }
 

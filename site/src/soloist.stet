@@ -6,8 +6,8 @@ const breath = 1600ms
 
 pub var note: Pitch? = none
 
-// She doesn't run out of breath while the slider is held.
-var is_held = false
+// She doesn't run out of breath while a finger or the mouse is on the slider.
+var is_grabbed = false
 
 pub action sing(pitch: Pitch) {
   restart if running
@@ -16,21 +16,21 @@ pub action sing(pitch: Pitch) {
 
   @note = pitch
   Speakers.hold(pitch)
-  await until not @is_held
+  await until not @is_grabbed
   await sleep(breath)
   @note = none
   Speakers.hush()
 }
 
-pub fn hold() { @is_held = true }
+pub fn grab() { @is_grabbed = true }
 
-pub fn let_go() { @is_held = false }
+pub fn let_go() { @is_grabbed = false }
 
 pub fn stop() {
   sing.stop()
   if @note is not none { Speakers.hush() }
   @note = none
-  @is_held = false
+  @is_grabbed = false
 }
 
 // A button that's let go in another window is never reported.

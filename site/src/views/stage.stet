@@ -79,11 +79,11 @@ view GuideSign() {
 }
 
 // A screen reader only announces what's added to a status that was already there. So the status
-// stays, and each failed try adds its message afresh.
+// stays, and each failed press adds its message afresh.
 view SoundNotice() {
   <div class="notice" role="status">
-    if game.phase is :waiting | :revealed and game.silent_tries > 0 {
-      <Message id="no-sound" key={game.silent_tries}>
+    if game.phase is :waiting | :revealed and game.failed_presses > 0 {
+      <Message id="no-sound" key={game.failed_presses}>
         "This browser can't play the choir's sound. Try again, or open this page in another browser."
       </Message>
     } else if game.phase == :listening and performance.is_held_up {
