@@ -1,4 +1,5 @@
 import widgets/toasts
+import ./address
 import ./bookmark { Bookmark }
 import ./concert { Concert }
 import ./game
@@ -44,7 +45,7 @@ claim never uses saved.count_practice except [practice.answer]
 claim never uses Standing.count except [saved.count_practice]
 
 view Page() {
-  if game.warns_of_link { <LinkWarning/> }
+  if address.warns_of_link { <LinkWarning/> }
   <div class="page dark">
     <header>
       <h1>"Remember the " <em>"First Key"</em></h1>

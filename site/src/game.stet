@@ -1,6 +1,6 @@
 // The concert that's being played, and how far the listener has got with its song, or with the
 // practice song that stands in for it.
-import router
+import ./address
 import ./concert { Concert, Number, Outcome }
 import ./guide { Guide }
 import ./level { Level }
@@ -20,9 +20,6 @@ pub type Phase = waiting | listening | searching | revealed | finished
 pub var current = first_concert()
 pub var phase = first_phase(@current)
 pub var slid: Slide = 0
-
-// The address has a concert that can't be read, and the listener hasn't yet moved on.
-pub var warns_of_link = router.query("concert") is not none and number_in_address() is none
 
 // Nobody should answer with a note that they haven't heard.
 pub var has_heard_voice = false
@@ -60,7 +57,7 @@ live held_chord: HeldChord? = if @holds_last_chord and @phase == :searching {
 }
 
 fn first_concert() -> Concert {
-  saved.resume(number_in_address() else saved.own_number() else random_number())
+  saved.resume(address.linked_number() else saved.own_number() else random_number())
 }
 
 fn first_phase(resumed: Concert) -> Phase {
@@ -77,9 +74,8 @@ task catch_up {
   @phase = first_phase(@current)
 }
 
-// The address says when practice is on, so that a reload stays there and a friend's link doesn't.
 task resume_practice {
-  if router.query("practice") is not none { open_practice() }
+  if address.is_practice() { open_practice() }
 }
 
 task follow_other_tabs {
@@ -94,8 +90,6 @@ task mark_song_heard {
 
   practice.mark_heard()
 }
-
-fn number_in_address() -> Number? { Number.of(try router.query("concert")?.to_int()) }
 
 fn random_number() -> Number { 1 + Random.below(concert.last_number) }
 
@@ -119,7 +113,7 @@ pub action listen() {
   restart if running
 
   @phase = :listening
-  @warns_of_link = false
+  address.end_warning()
   show_choir()
   practice.mark_begun()
   guide = if @first_outcome is none {
@@ -243,7 +237,9 @@ fn answer_in_concert(given: Pitch) {
   saved.keep_answer(@current)
 
   // A link leads back to its concert, but only the plain address leads back to the tab's own.
-  if number_in_address() is none or saved.own_number() is none { saved.make_own(@current.number) }
+  if address.linked_number() is none or saved.own_number() is none {
+    saved.make_own(@current.number)
+  }
 }
 
 action sing_again(phrases: List<Phrase>) {
@@ -277,19 +273,13 @@ pub fn go_on() {
 }
 
 pub fn start_practice() {
-  @warns_of_link = false
+  address.go_to(:practice)
   open_practice()
 }
 
 fn open_practice() {
-  if number_in_address() is some(number) {
-    router.replace("?concert={number}&practice")
-  } else {
-    // Otherwise a reload would lose a concert that has no answers yet.
-    saved.make_own(@current.number)
-    router.replace("?practice")
-  }
-
+  // Otherwise a reload would lose a concert that has no link and no answers yet.
+  if address.linked_number() is none { saved.make_own(@current.number) }
   next_practice_song()
 }
 
@@ -304,23 +294,14 @@ pub fn choose_level(level: Level) {
 }
 
 pub fn leave_practice() {
-  @warns_of_link = false
-  if number_in_address() is some(number) {
-    router.replace("?concert={number}")
-  } else {
-    router.replace("?")
-  }
-
+  address.go_to(:concert)
   leave_screen()
   practice.leave()
   @phase = first_phase(@current)
 }
 
 pub fn new_concert() {
-  @warns_of_link = false
-
-  // Otherwise a reload would go back to the concert that a friend had linked to.
-  if router.query("concert") is not none { router.replace("?") }
+  address.go_to(:new_concert)
   @current = unanswered_concert()
   saved.make_own(@current.number)
   go_to_start()

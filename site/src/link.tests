@@ -93,7 +93,7 @@ test "a reload brings the warning back, until practice has replaced the damaged 
 test "a damaged link to practice says so, until a song is started or practice is left" {
   tab = open_tab("/?concert=x&practice")
   tab.type("Guide", "Off")
-  expect tab.is_visible("Practice · 1 lift, Off") and warns(tab)
+  expect tab.is_visible("Practice · 1 lift, Off") and warns(tab) and tab.address() == "/?practice"
   tab.click(each("Hear the choir", "Back to the concert"))
   expect not warns(tab)
 }
