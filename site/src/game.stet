@@ -17,6 +17,20 @@ import ./sound/speakers { Speakers }
 
 pub type Phase = waiting | listening | searching | revealed | finished
 
+// What singing and answering a song counts as. Once it has an answer, that's a further try.
+pub type Attempt = concert_song | practice_song(Level) | further_try
+
+pub fn Attempt.guide(self) -> Guide {
+  match self {
+    :concert_song => :off
+    :practice_song(level) => level.guide
+    :further_try => :full
+  }
+}
+
+// A further try starts from a result.
+pub fn Attempt.has_first_screen(self) -> Bool { self != :further_try }
+
 pub var current = first_concert()
 pub var phase = first_phase(@current)
 pub var slid: Slide = 0
@@ -27,7 +41,9 @@ pub var has_heard_voice = false
 // The switch "Hold the last chord".
 pub var holds_last_chord = false
 
-// How many presses in a row the browser couldn't play the song for.
+// The browser couldn't play the song at the last press. The count tells each such press from the
+// one before, since a press can fail before anything is drawn.
+pub var has_failed = false
 pub var failed_presses = 0
 
 // The answer to a further try at the song, while that try's result is shown.
@@ -35,11 +51,18 @@ pub var uncounted: Pitch? = none
 
 pub live journey = practice.current?.journey else @current.journey()
 
-// Once a song has this, singing it again is a further try.
 live first_outcome = if practice.current is some(exercise) {
   exercise.outcome()
 } else {
   @current.outcome()
+}
+
+pub live attempt: Attempt = if @first_outcome is not none {
+  :further_try
+} else if practice.current is some(exercise) {
+  :practice_song(exercise.level)
+} else {
+  :concert_song
 }
 
 // The result that's shown. A further try hides it, and then has its own.
@@ -69,9 +92,9 @@ task catch_up {
   run while not practice.is_on
     and not @current.answers.starts_with(saved.resume(@current.number).answers)
 
-  leave_screen()
+  stop()
   @current = saved.resume(@current.number)
-  @phase = first_phase(@current)
+  enter(first_phase(@current))
 }
 
 task resume_practice {
@@ -109,70 +132,69 @@ fn show_choir() {
   Window.scroll_into_view("stage")
 }
 
-pub action listen() {
-  restart if running
+// A further try's result doesn't outlast its screen.
+fn enter(next: Phase) {
+  @phase = next
+  @uncounted = none
+}
 
-  @phase = :listening
+fn ask_for_home() {
+  @slid = 0
+  @has_heard_voice = false
+  enter(:searching)
+}
+
+// Goes back to the screen that the song is started from.
+fn rest() {
+  enter(if @attempt.has_first_screen() { :waiting } else { :revealed })
+}
+
+// Only one thing sounds at a time, so this comes before every song, replay, note and new screen.
+// Whatever was singing would otherwise hush the next sound when its own time is up.
+fn interrupt() {
+  sing_song.stop()
+  sing_phrases.stop()
+  soloist.stop()
+  @has_failed = false
+}
+
+// A new score takes over the speakers and the choir. If none follows, they have to be stopped too.
+fn stop(on_step: Int = 0) {
+  interrupt()
+  performance.stop(on_step)
+}
+
+pub fn listen() {
+  interrupt()
+  enter(:listening)
   address.end_warning()
   show_choir()
   practice.mark_begun()
-  guide = if @first_outcome is none {
-    practice.current?.level.guide else Guide.off
-  } else {
-    Guide.full
-  }
+  sing_song()
+}
 
-  await performance.perform_song(current_song(), guide) catch NoSound(_) {
+action sing_song() {
+  restart if running
+
+  await performance.perform_song(current_song(), @attempt.guide()) catch NoSound(_) {
     performance.stop(0)
+    @has_failed = true
     @failed_presses += 1
-    @phase = resting_phase()
+    rest()
     return
   }
 
   ask_for_home()
 }
 
-pub fn retry() {
-  sing_again.stop()
-  soloist.stop()
-  @uncounted = none
-  listen()
-}
-
-// A further try has no first screen, so it goes back to the first answer's result.
-fn resting_phase() -> Phase {
-  if @first_outcome is none { :waiting } else { :revealed }
-}
-
-fn ask_for_home() {
-  @failed_presses = 0
-  @slid = 0
-  @has_heard_voice = false
-  @phase = :searching
-}
-
-// Whatever was singing has to stop first, or it would hush the next sound when its own time is up.
-fn stop_singing(on_step: Int) {
-  listen.stop()
-  sing_again.stop()
-  soloist.stop()
-  performance.stop(on_step)
-  @failed_presses = 0
-}
-
-fn leave_screen() {
-  stop_singing(0)
-  @uncounted = none
-}
-
 // A song can't be paused, since the point is to carry its first note through all of it.
 pub fn go_to_start() {
-  leave_screen()
-  @phase = resting_phase()
+  stop()
+  rest()
 }
 
 pub fn start_again() {
-  if @first_outcome is none { go_to_start() } else { retry() }
+  if @attempt.has_first_screen() { go_to_start() } else { listen() }
 }
 
 pub fn slide_to(position: Slide) {
@@ -220,15 +242,13 @@ pub fn grab_voice() {
 pub fn answer() {
   if @phase != :searching or not @has_heard_voice { return }
   given = slide.pitch_at(@journey, @slid)
-  if @first_outcome is not none {
-    @uncounted = given
-  } else if practice.is_on {
-    practice.answer(given)
-  } else {
-    answer_in_concert(given)
+  enter(:revealed)
+  match @attempt {
+    :concert_song => answer_in_concert(given)
+    :practice_song(_) => practice.answer(given)
+    :further_try => @uncounted = given
   }
 
-  @phase = :revealed
   replay_journey()
 }
 
@@ -242,33 +262,33 @@ fn answer_in_concert(given: Pitch) {
   }
 }
 
-action sing_again(phrases: List<Phrase>) {
+action sing_phrases(phrases: List<Phrase>) {
   restart if running
 
-  soloist.stop()
-  @failed_presses = 0
   await performance.perform(phrases) catch NoSound(_) { performance.stop(performance.step) }
 }
 
 pub fn replay_journey() {
+  interrupt()
   show_choir()
-  sing_again(replay.journey(current_song()))
+  sing_phrases(replay.journey(current_song()))
 }
 
 pub fn audition(step: Int) {
   shown = @outcome else return
-  sing_again([replay.audition(current_song(), step, shown.answer)])
+  interrupt()
+  sing_phrases([replay.audition(current_song(), step, shown.answer)])
 }
 
 pub fn hear_note(note: Pitch) {
-  stop_singing(performance.step)
+  stop(on_step: performance.step)
   soloist.sing(note)
 }
 
 pub fn go_on() {
   if practice.is_on { return next_practice_song() }
-  leave_screen()
-  @phase = if @current.is_on_last_song() { :finished } else { :waiting }
+  stop()
+  enter(if @current.is_on_last_song() { :finished } else { :waiting })
   @current.advance()
 }
 
@@ -295,9 +315,9 @@ pub fn choose_level(level: Level) {
 
 pub fn leave_practice() {
   address.go_to(:concert)
-  leave_screen()
+  stop()
   practice.leave()
-  @phase = first_phase(@current)
+  enter(first_phase(@current))
 }
 
 pub fn new_concert() {

@@ -40,7 +40,9 @@ pub view Result() {
       <Icon name={icons.arrow_right}/>
     </button>
     if not outcome.verdict().is_home() {
-      <button on.click={game.retry()}><Icon name={icons.life_buoy}/>"Try it with the guide"</button>
+      <button on.click={game.listen()}>
+        <Icon name={icons.life_buoy}/>"Try it with the guide"
+      </button>
     }
     <button on.click={game.replay_journey()}>
       <Icon name={icons.rotate_ccw}/>"Replay the journey"

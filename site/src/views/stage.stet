@@ -82,7 +82,7 @@ view GuideSign() {
 // stays, and each failed press adds its message afresh.
 view SoundNotice() {
   <div class="notice" role="status">
-    if game.phase is :waiting | :revealed and game.failed_presses > 0 {
+    if game.has_failed {
       <Message id="no-sound" key={game.failed_presses}>
         "This browser can't play the choir's sound. Try again, or open this page in another browser."
       </Message>
