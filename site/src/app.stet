@@ -6,6 +6,7 @@ import ./game
 import ./level { Standing }
 import ./performance
 import ./practice
+import ./question
 import ./saved
 import ./soloist
 import ./sound/speakers { Speakers, WebAudio }
@@ -21,7 +22,7 @@ with Speakers = WebAudio {}
 // Every note gets to the speakers by way of one of these three, whose claims say which note it is.
 claim never uses Speakers.play except [performance.perform]
 claim never uses Speakers.hold except [soloist.sing]
-claim never uses Speakers.accompany except [game.accompany_voice]
+claim never uses Speakers.accompany except [question.accompany_voice]
 
 // Home is only asked for after a song that was sung to its end.
 claim before game.ask_for_home() { performance.perform_song returned _ }

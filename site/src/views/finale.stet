@@ -4,6 +4,7 @@ import icons { Icon }
 import widgets/toasts
 import ../concert { Outcome }
 import ../game
+import ../navigation
 import ../staircase
 import ../tally { Tally }
 import ../wording
@@ -39,7 +40,7 @@ pub view Finale() {
       }
     </dl>
     <div class="actions">
-      <button class="primary" on.click={game.new_concert()}>"New concert"</button>
+      <button class="primary" on.click={navigation.new_concert()}>"New concert"</button>
       <PracticeButton/>
       <button on.click={await challenge(@total)}>
         <Icon name={icons.link}/>"Challenge a friend"

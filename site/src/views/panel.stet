@@ -1,8 +1,10 @@
 // The words and buttons beside the stage.
 import icons { Icon }
+import ../conductor
 import ../game
 import ../performance
 import ../practice
+import ../question
 import ../slide { notch }
 import ../song { Phrase }
 import ./practice_panel { LevelAndBest, PracticeButton, PracticeStart }
@@ -43,7 +45,7 @@ view Waiting() {
     </p>
   }
   <div class="actions one-row">
-    <button class="primary" autofocus on.click={game.listen()}>
+    <button class="primary" autofocus on.click={conductor.listen()}>
       <Icon name={icons.play}/>"Hear the choir"
     </button>
     <PracticeButton/>
@@ -73,7 +75,7 @@ view Listening() {
   <h2 id="heading">{title}</h2>
   <p class="advice">{advice}</p>
   <div class="actions">
-    <button on.click={game.go_to_start()}><Icon name={icons.square}/>"Stop"</button>
+    <button on.click={conductor.stop_song()}><Icon name={icons.square}/>"Stop"</button>
   </div>
   <Changes phrase={phrase}/>
 }
@@ -104,18 +106,20 @@ view Searching() {
 
   // A click leaves the focus on the slider, which is what hears the keys in the hint.
   <div class="actions" on.mousedown={event.prevent_default()}>
-    <button aria-label="A little lower" on.click={game.nudge(-notch)}>
+    <button aria-label="A little lower" on.click={question.nudge(-notch)}>
       <Icon name={icons.chevron_down}/>
     </button>
-    <button on.click={game.hear_voice()}><Icon name={icons.volume_2}/>"Hear the voice"</button>
-    <button aria-label="A little higher" on.click={game.nudge(notch)}>
+    <button on.click={question.hear_voice()}><Icon name={icons.volume_2}/>"Hear the voice"</button>
+    <button aria-label="A little higher" on.click={question.nudge(notch)}>
       <Icon name={icons.chevron_up}/>
     </button>
     <ChordSwitch/>
-    <button class="primary" disabled={not game.has_heard_voice} on.click={game.answer()}>
+    <button class="primary" disabled={not question.has_heard_voice} on.click={conductor.answer()}>
       "This is home"
     </button>
-    <button class="ghost" on.click={game.start_again()}>"Lost it? Start this song again"</button>
+    <button class="ghost" on.click={conductor.start_again()}>
+      "Lost it? Start this song again"
+    </button>
   </div>
   <p class="hint wide-only">
     <kbd>"↑"</kbd> " "
@@ -135,8 +139,8 @@ view ChordSwitch() {
     <input
       type="checkbox"
       role="switch"
-      checked={game.holds_last_chord}
-      on.change={game.switch_chord(checked)}
+      checked={question.holds_last_chord}
+      on.change={question.switch_chord(checked)}
       on.click={if event.click_count > 0 { Window.focus("voice") }}
     />
     "Hold the last chord"

@@ -1,18 +1,19 @@
 // The parts of the panel that only practice has, and the ways in and out of it.
 import icons { Icon }
-import ../game
+import ../conductor
 import ../guide { Guide }
 import ../journey { most_lifts }
 import ../level { Level }
+import ../navigation
 import ../practice
 import ../wording
 
 pub view PracticeButton() {
-  <button on.click={game.start_practice()}>"Practice"</button>
+  <button on.click={navigation.start_practice()}>"Practice"</button>
 }
 
 pub view BackButton() {
-  <button class="ghost" on.click={game.leave_practice()}>
+  <button class="ghost" on.click={navigation.leave_practice()}>
     <Icon name={icons.arrow_left}/>"Back to the concert"
   </button>
 }
@@ -40,7 +41,7 @@ pub view PracticeStart() {
       "Lifts"
       <select
         value={@chosen.lifts}
-        on.change={game.choose_level(Level { ..@chosen, lifts: value })}
+        on.change={navigation.choose_level(Level { ..@chosen, lifts: value })}
       >
         for lifts in 1..=most_lifts {
           <option value="{lifts}">{lifts.with_noun("lift", "lifts")}</option>
@@ -51,14 +52,14 @@ pub view PracticeStart() {
       "Guide"
       <select
         value={@chosen.guide}
-        on.change={game.choose_level(Level { ..@chosen, guide: value })}
+        on.change={navigation.choose_level(Level { ..@chosen, guide: value })}
       >
         for guide in Guide.all { <option value={guide.name}>{guide.label}</option> }
       </select>
     </label>
   </div>
   <div class="actions">
-    <button class="primary" autofocus on.click={game.listen()}>
+    <button class="primary" autofocus on.click={conductor.listen()}>
       <Icon name={icons.play}/>"Hear the choir"
     </button>
     <BackButton/>

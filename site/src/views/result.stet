@@ -1,7 +1,9 @@
 // What the panel says once a song has been answered.
 import icons { Icon }
 import ../concert { Outcome }
+import ../conductor
 import ../game
+import ../navigation
 import ../pitch { Pitch, semitone }
 import ../practice
 import ../wording
@@ -31,7 +33,7 @@ pub view Result() {
     <p class="next">"Next level: " <em>{wording.level(practice.standing.level)}</em></p>
   }
   <div class="actions">
-    <button class="primary" on.click={game.go_on()}>
+    <button class="primary" on.click={navigation.go_on()}>
       if game.current.is_on_last_song() and not practice.is_on {
         "See how you did"
       } else {
@@ -40,11 +42,11 @@ pub view Result() {
       <Icon name={icons.arrow_right}/>
     </button>
     if not outcome.verdict().is_home() {
-      <button on.click={game.listen()}>
+      <button on.click={conductor.listen()}>
         <Icon name={icons.life_buoy}/>"Try it with the guide"
       </button>
     }
-    <button on.click={game.replay_journey()}>
+    <button on.click={conductor.replay_journey()}>
       <Icon name={icons.rotate_ccw}/>"Replay the journey"
     </button>
     if practice.is_on { <BackButton/> }
@@ -56,7 +58,7 @@ pub view Result() {
 }
 
 view NoteButton(label: Str, note: Pitch, ...button) {
-  <button on.click={game.hear_note(note)} ...><Icon name={icons.volume_2}/>{label}</button>
+  <button on.click={conductor.hear_note(note)} ...><Icon name={icons.volume_2}/>{label}</button>
 }
 
 view Pull(outcome: Outcome) {

@@ -1,5 +1,6 @@
 // The staircase of keys, with the choir on it.
 import icons { Icon }
+import ../conductor
 import ../game
 import ../performance
 import ../staircase { Step }
@@ -39,7 +40,7 @@ view Stair(step: Step) {
     style.height="{step.level}%"
     aria-label={if @is_revealed { some("Hear your note in {step.name}") } else { none }}
     disabled={not @is_revealed}
-    on.click={game.audition(step.number)}
+    on.click={conductor.audition(step.number)}
   >
     <b>{step.name}</b>
     <small>{step.caption}</small>
@@ -82,8 +83,8 @@ view GuideSign() {
 // stays, and each failed press adds its message afresh.
 view SoundNotice() {
   <div class="notice" role="status">
-    if game.has_failed {
-      <Message id="no-sound" key={game.failed_presses}>
+    if conductor.has_failed {
+      <Message id="no-sound" key={conductor.failed_presses}>
         "This browser can't play the choir's sound. Try again, or open this page in another browser."
       </Message>
     } else if game.phase == :listening and performance.is_held_up {

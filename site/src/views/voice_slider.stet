@@ -1,13 +1,14 @@
 // The single voice, as a light on a beam. An invisible slider over it does the dragging, and gives
 // it the browser's own keys and touch.
 import math { tau }
-import ../game
+import ../conductor
 import ../pitch { octave }
+import ../question
 import ../slide { notch }
 import ../soloist
 
 pub view VoiceSlider() {
-  live share = F64(game.slid + octave) / F64(2 * octave)
+  live share = F64(question.slid + octave) / F64(2 * octave)
 
   <div class="voice" class.sounding={soloist.note is not none}>
     <span class="higher" aria-hidden="true">"higher"</span>
@@ -20,13 +21,13 @@ pub view VoiceSlider() {
       max={octave}
       step={notch}
       autofocus
-      value={game.slid}
-      on.input={game.slide_to(value)}
-      on.pointerdown={if event.button == 0 { game.grab_voice() }}
+      value={question.slid}
+      on.input={question.slide_to(value)}
+      on.pointerdown={if event.button == 0 { question.grab_voice() }}
       on.pointerup={soloist.let_go()}
       on.pointercancel={soloist.let_go()}
-      on.keydown.space.prevent={game.hear_voice()}
-      on.keydown.enter.prevent={game.answer()}
+      on.keydown.space.prevent={question.hear_voice()}
+      on.keydown.enter.prevent={conductor.answer()}
     />
     <div class="beam">
       <div class="position" style.bottom="{100.0 * @share}%">
@@ -34,7 +35,7 @@ pub view VoiceSlider() {
           <polyline points={wave(@share)}/>
         </svg>
         <div class="orb"></div>
-        if not game.has_heard_voice { <span class="invitation">"Drag me"</span> }
+        if not question.has_heard_voice { <span class="invitation">"Drag me"</span> }
       </div>
     </div>
   </div>
