@@ -40,7 +40,8 @@ pub fn note_names(semitones: [Int]) -> Text {
 
 // What a tab stores when it has played only this concert.
 pub fn bookmark_of(number: Number, answers: [Pitch]) -> Text {
-  "\{\"number\":{number},\"answers\":[{answers.map(it => "{it}").join(",")}],\"earlier\":[]}"
+  listed = answers.map(answer => "{answer}").join(",")
+  "\{\"stet_version\":2,\"number\":{number},\"answers\":[[{number},[{listed}]]]}"
 }
 
 // Opens a concert's link in a tab that has already given these answers to it.

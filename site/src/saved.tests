@@ -63,7 +63,7 @@ test "each address leads back to the songs that were answered there, in any orde
   }
 }
 
-test "a stored bookmark's own answers outrank its stale copy of them" {
+test "a bookmark of version 1 opens each concert where it was, whatever stale copy it has" {
   tab = open_tab("/")
   stored = `{"number":16,"answers":[6000,6000],"earlier":[[16,[6000]],[40,[6100]]]}`
   tab.store(:session, "bookmark", stored)
@@ -168,7 +168,8 @@ test "another tab has its own answers, and leaves this one's alone" {
 
 test "the game goes on if what's saved is damaged, and there's no room to save more" {
   tab = open_tab(known_concert)
-  tab.store(:session, "bookmark", `{"number":3,"answers":[-5]}`)
+  damaged = each(`{"number":3,"answers":[-5]}`, bookmark_of(3, [5]).replace("[5]", "[-5]"))
+  tab.store(:session, "bookmark", damaged)
   tab.store(:local, "history", "[")
   tab.reload()
   tab.set_storage_full(true)

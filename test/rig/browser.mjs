@@ -37,6 +37,11 @@ function connect(browser) {
   })
 }
 
+// A line of script that stores a bookmark, as site/src/bookmark.stet has it.
+function storing({ number, answers }) {
+  return `sessionStorage.bookmark = '${JSON.stringify({ stet_version: 2, number, answers: [[number, answers]] })}'`
+}
+
 // Gives `work` the function `openTab`, and closes the browser afterward.
 export async function withBrowser(work) {
   const server = serveSite()
@@ -52,15 +57,14 @@ export async function withBrowser(work) {
 
   // Opens an address in a new tab, in place of the last one. With a `bookmark`, the tab has already
   // given its `answers` to the concert of its `number`.
-  async function openTab(address, bookmark = {}) {
+  async function openTab(address, bookmark) {
     if (lastTab) await send("Target.closeTarget", { targetId: lastTab })
     const { targetId } = await send("Target.createTarget", { url: "about:blank" })
     lastTab = targetId
     const { sessionId } = await send("Target.attachToTarget", { targetId, flatten: true })
     const command = (method, params) => send(method, params, sessionId)
-    const source = `sessionStorage.bookmark = JSON.stringify(${JSON.stringify(bookmark)})`
     await command("Page.enable", {})
-    await command("Page.addScriptToEvaluateOnNewDocument", { source })
+    if (bookmark) await command("Page.addScriptToEvaluateOnNewDocument", { source: storing(bookmark) })
     await command("Page.navigate", { url: `http://127.0.0.1:${server.address().port}${address}` })
 
     // Calls `script` in the page. Of the names outside it, it can use `rate` and in_page.mjs's.
