@@ -17,9 +17,6 @@
 
 :root, .dark { --background: light-dark(#fff, #120a1b); --popover: light-dark(#fff, #1e1229); }
 
-/* Whatever takes the focus is scrolled clear of the damaged link's warning. */
-:root:has(#damaged-link) { scroll-padding-top: 6.5rem; }
-
 .page {
   display: grid;
   grid-template-rows: auto 1fr;
@@ -30,12 +27,6 @@
   padding: 1.1rem 1.75rem 1.75rem;
   color: #f7efe6;
 }
-
-/* A song's panel can be shorter than the one before it. A page that's been scrolled keeps the height
-   of its header to spare, so that it doesn't jump back then. */
-:root { container-type: scroll-state; }
-@container scroll-state(scrollable: top) { .page { --spare: 5rem; } }
-.page:has(.listening, .revealed) { min-height: calc(100dvh + var(--spare, 0px)); }
 
 .page > header { display: flex; align-items: center; justify-content: space-between; gap: 1rem; }
 main { display: grid; grid-template-columns: minmax(0, 1fr) 22.5rem; gap: 2.25rem; }

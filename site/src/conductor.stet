@@ -8,6 +8,7 @@ import ./question
 import ./replay
 import ./soloist
 import ./song { Phrase }
+import ./views/in_view
 
 // The browser couldn't play the song at the last press.
 pub var has_failed = false
@@ -30,19 +31,12 @@ pub fn stop(on_step: Int = 0) {
   performance.stop(on_step)
 }
 
-// Its button can be a long way below the choir. The stage and the heading fit on every screen
-// together, so the second scroll doesn't undo the first.
-fn show_choir() {
-  Window.scroll_into_view("heading")
-  Window.scroll_into_view("stage")
-}
-
 // Sings the song from its beginning, whichever attempt this is.
 pub fn listen() {
   interrupt()
   game.begin_song()
   address.end_warning()
-  show_choir()
+  in_view.show_choir()
   practice.mark_begun()
   sing_song()
 }
@@ -85,7 +79,7 @@ pub fn answer() {
 
 pub fn replay_journey() {
   interrupt()
-  show_choir()
+  in_view.show_choir()
   sing_phrases(replay.journey(game.current_song()))
 }
 

@@ -7,6 +7,7 @@ import ../practice
 import ../question
 import ../slide { notch }
 import ../song { Phrase }
+import ./in_view { heading_id }
 import ./practice_panel { LevelAndBest, PracticeButton, PracticeStart }
 import ./result { Result }
 
@@ -72,7 +73,7 @@ view Listening() {
     :replay => return
   }
 
-  <h2 id="heading">{title}</h2>
+  <h2 id={heading_id}>{title}</h2>
   <p class="advice">{advice}</p>
   <div class="actions">
     <button on.click={conductor.stop_song()}><Icon name={icons.square}/>"Stop"</button>

@@ -7,6 +7,7 @@ import ../navigation
 import ../pitch { Pitch, semitone }
 import ../practice
 import ../wording
+import ./in_view { heading_id }
 import ./practice_panel { BackButton }
 
 pub view Result() {
@@ -14,7 +15,7 @@ pub view Result() {
 
   // The heading takes the focus, so that it's read out, and a second Enter doesn't skip it.
   <h2
-    id="heading"
+    id={heading_id}
     tabindex="-1"
     autofocus
     aria-describedby={if game.uncounted is not none { "uncounted" }}

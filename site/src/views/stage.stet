@@ -6,7 +6,7 @@ import ../performance
 import ../staircase { Step }
 import ./choir { Candle, Choir }
 import ./gauge { Gauge }
-import ./message { Message }
+import ./in_view { Message, stage_id }
 import ./nave { Nave }
 import ./voice_slider { VoiceSlider }
 
@@ -14,7 +14,7 @@ pub view Stage() {
   live revealed = game.outcome.map(outcome => staircase.revealed(outcome))
   live steps = @revealed?.steps else staircase.veiled(game.journey.lifts.size)
 
-  <div id="stage" class="stage {game.phase.name}">
+  <div id={stage_id} class="stage {game.phase.name}">
     <Nave step={performance.step} is_dim={@revealed is not none}/>
     <div class="stairs">
       for step in @steps { <Stair step={step}/> }
