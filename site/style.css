@@ -30,7 +30,11 @@
 
 .page > header { display: flex; align-items: center; justify-content: space-between; gap: 1rem; }
 main { display: grid; grid-template-columns: minmax(0, 1fr) 22.5rem; gap: 2.25rem; }
-main > :first-child { --height: clamp(18rem, 100dvh - 6.75rem, 52rem); }
+
+/* The scene is the stage, or the finale's list, which may grow taller. It fills the screen, but for
+   4.2rem above it for the header, 1.75rem of padding below it, and 0.8rem to spare. At its least it
+   still fits a phone on its side. */
+main { --around-scene: 6.75rem; --scene-height: clamp(18rem, 100dvh - var(--around-scene), 52rem); }
 
 h1, h2 { margin: 0; font-family: var(--font-heading); font-weight: 500; letter-spacing: 0; }
 h1 { font-size: 1.75rem; }
@@ -44,20 +48,12 @@ h2 { font-size: 2.2rem; line-height: 1.1; text-wrap: balance; outline: none; }
 
 .panel .hint { font-size: 0.85rem; text-align: center; }
 
-/* It has room for two lines, so that the button below it holds still. */
-.advice { min-height: 2lh; }
-
-.how { display: grid; gap: 0.8rem; margin: 0; padding-left: 1.5rem; color: var(--quiet); }
-.how li { margin: 0; padding-left: 0.3rem; }
-.how li::marker { color: var(--home); font: italic 1.2rem var(--font-heading); }
-
 .actions { display: flex; flex-wrap: wrap; gap: 0.6rem; }
 .actions button { flex: 1 1 auto; min-height: 2.75rem; }
 .actions button:not(.primary, .ghost) { border-color: #ffffff26; background: var(--well); }
 .actions button:not(.primary):enabled:hover { background: #ffffff1f; }
 .actions .ghost { color: var(--quiet); }
 .actions .primary { flex-basis: 100%; min-height: 3.2rem; background: var(--home); color: #2a1604; font-size: 1.05rem; font-weight: 650; }
-.one-row .primary { flex: 3 1 auto; }
 .actions .primary:enabled:hover { background: #ffd883; }
 
 @media (max-width: 56rem) {
@@ -75,10 +71,14 @@ h2 { font-size: 2.2rem; line-height: 1.1; text-wrap: balance; outline: none; }
 /* A phone on its side keeps two columns, since it's too low for a heading under the stage. */
 @media (max-width: 56rem) and (orientation: portrait), (max-width: 35rem) {
   main { grid-template-columns: minmax(0, 1fr); align-content: start; gap: 0; }
-  main > :first-child { --height: max(18rem, 47svh); }
 
-  /* A finger needs all the slider that it can get. */
-  main > .searching:first-child { --height: max(18rem, 100svh - 22.35rem); }
+  /* Under half of the screen leaves room for the heading. */
+  main { --scene-height: max(18rem, 47svh); }
+
+  /* A finger needs all the slider that it can get, so long as "This is home" shows too. On a phone
+     390 pixels wide, that leaves 3.4rem for the header, 17.1rem for the panel down to that button,
+     and 1.85rem to spare. */
+  .stage.searching { --around-scene: 22.35rem; --scene-height: max(18rem, 100svh - var(--around-scene)); }
   .searching + .panel :is(.eyebrow, .best) { display: none; }
 
   .panel { padding-top: 1rem; }

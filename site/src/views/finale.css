@@ -3,7 +3,7 @@
   grid-auto-rows: 1fr;
   container-type: inline-size;
   align-self: start;
-  min-height: var(--height);
+  min-height: var(--scene-height);
   margin: 0;
   padding: 0;
   overflow: hidden;

@@ -1,3 +1,12 @@
+.how { display: grid; gap: 0.8rem; margin: 0; padding-left: 1.5rem; color: var(--quiet); }
+.how li { margin: 0; padding-left: 0.3rem; }
+.how li::marker { color: var(--home); font: italic 1.2rem var(--font-heading); }
+
+.actions.one-row .primary { flex: 3 1 auto; }
+
+/* It has room for two lines, so that the button below it holds still. */
+.advice { min-height: 2lh; }
+
 figure { margin: 0.5rem 0 0; }
 figcaption { margin: 0 0 0.6rem; color: var(--quiet); font-size: 0.85rem; }
 .changes { display: grid; grid-template-columns: repeat(4, 1fr); gap: 0.4rem; margin: 0; padding: 0; list-style: none; }

@@ -1,7 +1,7 @@
 .stage {
   position: relative;
   container-type: size;
-  height: var(--height);
+  height: var(--scene-height);
   overflow: hidden;
   border-radius: 18px;
   background: linear-gradient(#1a1026, #2b1638 70%, #341a3c);
