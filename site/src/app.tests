@@ -27,6 +27,16 @@ test "the choir climbs the stairs as the song goes on" {
   expect tab.is_visible("Where was home?")
 }
 
+test "README.md's first song can be played with the keys, as it says" {
+  tab = open_tab("/?concert=16")
+  tab.press("enter")
+  wait(26s)
+  expect tab.is_visible("Where was home?")
+  for key in ["space"] + List.filled(30, "down") + ["enter"] { tab.press(key) }
+  expect tab.is_visible("Right on the note.") and tab.is_visible("C + 3 semitones = E♭")
+  expect tab.texts(css(".pull strong")) == ["0%"] and tab.texts(css(".stair b")) == ["C", "E♭"]
+}
+
 test "stopping sends the choir back to the first step, and asks for no answer" {
   tab = open_tab("/")
   tab.click("Hear the choir")
